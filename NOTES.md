@@ -1,0 +1,17 @@
+# Notes
+
+## Open questions
+- The spec doesn't say what removing a table does to its children. Removal is refused while it has
+  any, so that no table loses entries unnoticed.
+- "The entries a table overrides" is read as the inherited definitions that the table's own entries
+  hide. Where one parent's entry hides another parent's, the child overrides nothing.
+
+## Rules that must always hold
+1. A table comes before its parents, and its parents stay in the order that I declared.
+2. A table's order is the C3 order: it has each ancestor once, and never reverses a parent's order.
+3. A lookup gives me the first definition along that order, and a next lookup the first one after
+   the table that I name.
+4. A change that would leave any table without a consistent order is refused, and a refused change
+   changes nothing.
+5. A refusal shows me demands that are really made, and that can't all be met.
+6. A remembered lookup never gives me an answer that a fresh one wouldn't.

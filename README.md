@@ -1,0 +1,2 @@
+# lineage
+Keyed tables that inherit entries from several parents, in C3 order. SPEC.md describes the package.
