@@ -1,0 +1,96 @@
+type Tables = Hierarchy<Text, Int>
+
+// Each line is a table's name, followed by its parents.
+fn build(lines: [Str]) -> Tables {
+  var tables = Tables.new()
+  for line in lines {
+    words = line.words().list()
+    tables.add_table(words[0], words[1..])
+  }
+
+  tables
+}
+
+fn diamond() -> Tables {
+  build(["base", "left base", "right base", "both left right"])
+}
+
+fn Hierarchy.order_text(self, table: Str) -> Text { @order(table).join(" ") }
+
+// The words for what a change fails with.
+fn refusal(change: fn() fails Problem) -> Text? {
+  change() catch problem { return "{problem}" }
+  none
+}
+
+test "a shared ancestor comes after all of its children" {
+  tables = diamond()
+  expect tables.order_text("both") == "both left right base"
+  expect tables.order_text("base") == "base"
+  expect tables.parents("both") == ["left", "right"]
+  expect tables.tables() == ["base", "both", "left", "right"]
+  expect tables.has_table("left") and not tables.has_table("Left")
+}
+
+// These orders are the ones in "The Python 2.3 Method Resolution Order" and in Barrett and others,
+// "A Monotonic Superclass Linearization for Dylan".
+test "the published examples" {
+  letters = build(["O", "F O", "E O", "D O", "C D F", "B D E", "A B C", "B2 E D", "A2 B2 C"])
+  expect letters.order_text("A") == "A B C D E F O"
+  expect letters.order_text("A2") == "A2 B2 E C D F O"
+
+  mixed =
+    build(["O", "A O", "B O", "C O", "D O", "E O", "K1 A B C", "K2 D B E", "K3 D A", "Z K1 K2 K3"])
+
+  expect mixed.order_text("Z") == "Z K1 K2 K3 D A B C E O"
+
+  panes = build([
+    "object",
+    "pane object",
+    "scrolling object",
+    "editing object",
+    "scrollable pane scrolling",
+    "editable pane editing",
+    "both scrollable editable",
+  ])
+
+  expect panes.order_text("both") == "both scrollable editable pane scrolling editing object"
+}
+
+test "parents that disagree are refused with both demands" {
+  var tables = build(["x", "y", "xy x y", "yx y x"])
+  expect tables.add_table("both", ["xy", "yx"]) fails :clash(Clash {
+    table: "both",
+    demands: [
+      Demand { first: "x", second: "y", source: :order_of("xy") },
+      Demand { first: "y", second: "x", source: :order_of("yx") },
+    ],
+  })
+
+  expect not tables.has_table("both")
+}
+
+test "a parent can't be listed before its own child" {
+  var tables = diamond()
+  expect refusal(() => tables.add_table("odd", ["base", "left"]))
+    == "odd would have no consistent order: odd lists base before left, and "
+      + "left's order has left before base"
+}
+
+test "a clash can need three demands" {
+  var tables = build(["a", "b", "c", "ab a b", "bc b c", "ca c a"])
+  expect refusal(() => tables.add_table("all", ["ab", "bc", "ca"]))
+    == "all would have no consistent order: ab's order has a before b, and "
+      + "bc's order has b before c, and ca's order has c before a"
+}
+
+test "bad names are refused" {
+  var tables = diamond()
+  expect refusal(() => tables.add_table("left")) == "there's already a table named left"
+  expect refusal(() => tables.add_table("new", ["new"])) == "there's no table named new"
+  expect refusal(() => tables.add_table("new", ["left", "right", "left"]))
+    == "left is listed as a parent more than once"
+
+  expect tables.order("new") fails :unknown_table("new")
+  expect tables.parents("new") fails :unknown_table("new")
+}

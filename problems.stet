@@ -1,0 +1,39 @@
+// Why a call was refused, as data and in words.
+
+pub type Problem = unknown_table(Text) | name_taken(Text) | repeated_parent(Text) | clash(Clash)
+
+// `table` would have no consistent order. The demands form a circle: each one's `second` is the
+// next one's `first`, and the last leads back to the start.
+pub data Clash { table: Text, demands: List<Demand> }
+
+// `first` has to come somewhere before `second`.
+pub data Demand { first: Text, second: Text, source: Source }
+
+// A demand comes from the parents that a table declares, or from the order of one of those parents.
+pub type Source = parents_of(Text) | order_of(Text)
+
+Problem is Shown {
+  fn text(self) -> Text {
+    match self {
+      :unknown_table(name) => "there's no table named {name}"
+      :name_taken(name) => "there's already a table named {name}"
+      :repeated_parent(name) => "{name} is listed as a parent more than once"
+      :clash(clash) => "{clash}"
+    }
+  }
+}
+
+Clash is Shown {
+  fn text(self) -> Text {
+    "{@table} would have no consistent order: {@demands.map(demand => "{demand}").join(", and ")}"
+  }
+}
+
+Demand is Shown {
+  fn text(self) -> Text {
+    match @source {
+      :parents_of(table) => "{table} lists {@first} before {@second}"
+      :order_of(table) => "{table}'s order has {@first} before {@second}"
+    }
+  }
+}
