@@ -2,7 +2,8 @@
 
 pub module
 
-import ./ancestry { Ancestry }
+import ./ancestry { Ancestry, Id }
+import ./entries { Entries }
 import ./problems
 
 pub type Problem = problems.Problem
@@ -14,9 +15,14 @@ pub type Source = problems.Source
 //
 // A call that names a table which doesn't exist fails with `:unknown_table`. A call that fails
 // changes nothing.
-pub type Hierarchy<K: Key + Copy + Owned, V: Owned> { ancestry: Ancestry }
+pub type Hierarchy<K: Key + Copy + Owned, V: Owned> { ancestry: Ancestry, entries: Entries<K, V> }
 
-pub fn Hierarchy.new() -> Hierarchy<K, V> { Hierarchy { ancestry: Ancestry.new() } }
+// A value, and the table that defines it. Both are borrowed from the hierarchy.
+pub data Definition<V: Owned> { table: Str, value: read V }
+
+pub fn Hierarchy.new() -> Hierarchy<K, V> {
+  Hierarchy { ancestry: Ancestry.new(), entries: Entries.new() }
+}
 
 // Adds an empty table. Its parents have to exist, and an earlier one wins over a later one. It
 // fails with `:name_taken`, `:repeated_parent`, or `:clash` if they allow no consistent order.
@@ -37,4 +43,41 @@ pub fn Hierarchy.parents(self, table: Str) -> List<Text> fails Problem {
 // Returns the list that lookups follow: the table itself, and then its ancestors in C3 order.
 pub fn Hierarchy.order(self, table: Str) -> List<Text> fails Problem {
   @ancestry.names(@ancestry.order(@ancestry.id(table)))
+}
+
+// Defines a key in the table itself. It returns the table's own earlier value, if it had one.
+pub fn Hierarchy.set(edit self, table: Str, key: read K, take value: V) -> ignorable V?
+    fails Problem {
+  @entries.put(@ancestry.id(table), key, value)
+}
+
+// Removes the table's own definition of a key, and returns it. An inherited one then shows again.
+pub fn Hierarchy.unset(edit self, table: Str, key: read K) -> ignorable V? fails Problem {
+  @entries.remove(@ancestry.id(table), key)
+}
+
+// Returns the first definition of a key along the table's order.
+pub fn Hierarchy.find(self, table: Str, key: read K) -> Definition<V>? fails Problem {
+  from self
+
+  order = @ancestry.order(@ancestry.id(table))
+  @definition(try @entries.first_owner(order, key), key)
+}
+
+// Returns the keys that the table defines itself, in no particular order.
+pub fn Hierarchy.own_keys(self, table: Str) -> List<K> fails Problem {
+  @entries.keys(@ancestry.id(table))
+}
+
+// Returns each key that the table defines or inherits, once. Those of nearer tables come first.
+pub fn Hierarchy.keys(self, table: Str) -> List<K> fails Problem {
+  var keys = Set<K>()
+  for owner in @ancestry.order(@ancestry.id(table)) { keys.extend(@entries.keys(owner)) }
+  keys.into_list()
+}
+
+fn Hierarchy.definition(self, owner: Id, key: read K) -> Definition<V>? {
+  from self
+
+  Definition { table: @ancestry.name(owner), value: try @entries.get(owner, key) }
 }

@@ -94,3 +94,66 @@ test "bad names are refused" {
   expect tables.order("new") fails :unknown_table("new")
   expect tables.parents("new") fails :unknown_table("new")
 }
+
+fn describe(found: Definition<Int>?) -> Text {
+  if found is some(definition) { "{definition.value} from {definition.table}" } else { "nothing" }
+}
+
+test "a lookup follows the order, and doesn't go depth first" {
+  var tables = diamond()
+  tables.set("base", "size", 1)
+  expect describe(tables.find("both", "size")) == "1 from base"
+  tables.set("right", "size", 2)
+  expect describe(tables.find("both", "size")) == "2 from right"
+  expect describe(tables.find("left", "size")) == "1 from base"
+  tables.set("left", "size", 3)
+  expect describe(tables.find("both", "size")) == "3 from left"
+  expect describe(tables.find("both", "color")) == "nothing"
+}
+
+test "set and unset touch only the table's own entry" {
+  var tables = diamond()
+  expect tables.set("base", "size", 1) is none
+  expect tables.unset("left", "size") is none
+  expect tables.set("left", "size", 2) is none
+  expect tables.set("left", "size", 3) == 2
+  expect tables.unset("left", "size") == 3
+  expect describe(tables.find("left", "size")) == "1 from base"
+}
+
+test "an inherited key is listed once" {
+  var tables = diamond()
+  tables.set("base", "size", 1)
+  tables.set("base", "color", 2)
+  tables.set("right", "color", 3)
+  expect tables.keys("both") == ["color", "size"]
+  expect tables.own_keys("both") == [] and tables.own_keys("right") == ["color"]
+}
+
+test "a misspelled table isn't taken for an empty one" {
+  var tables = diamond()
+  expect tables.set("bsae", "size", 1) fails :unknown_table("bsae")
+  expect tables.unset("bsae", "size") fails :unknown_table("bsae")
+  expect tables.find("bsae", "size") fails :unknown_table("bsae")
+  expect tables.keys("bsae") fails :unknown_table("bsae")
+  expect tables.own_keys("bsae") fails :unknown_table("bsae")
+}
+
+unique type Ticket { number: Int }
+
+test "keys can be of any key type, and values needn't be copyable" {
+  var tables = Hierarchy<(Int, Int), Ticket>.new()
+  tables.add_table("base")
+  tables.add_table("child", ["base"])
+  _ = tables.set("base", (1, 2), Ticket { number: 7 })
+  expect tables.find("child", (1, 2))?.value.number == 7
+}
+
+test "an optional value of none still hides an inherited one" {
+  var tables = Hierarchy<Text, Int?>.new()
+  tables.add_table("base")
+  tables.add_table("child", ["base"])
+  tables.set("base", "limit", 5)
+  tables.set("child", "limit", none)
+  expect tables.find("child", "limit") is some(found) and found.value is none
+}
