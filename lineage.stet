@@ -10,6 +10,7 @@ pub type Problem = problems.Problem
 pub type Clash = problems.Clash
 pub type Demand = problems.Demand
 pub type Source = problems.Source
+pub type NotInOrder = problems.NotInOrder
 
 // A set of named tables, each of which maps keys of type K to values of type V.
 //
@@ -19,6 +20,13 @@ pub type Hierarchy<K: Key + Copy + Owned, V: Owned> { ancestry: Ancestry, entrie
 
 // A value, and the table that defines it. Both are borrowed from the hierarchy.
 pub data Definition<V: Owned> { table: Str, value: read V }
+
+// One of a table's own entries, and the inherited definitions that it hides, nearest first.
+pub data Override<K: Key + Copy + Owned, V: Owned> {
+  key: K,
+  value: read V,
+  hidden: List<Definition<V>>,
+}
 
 pub fn Hierarchy.new() -> Hierarchy<K, V> {
   Hierarchy { ancestry: Ancestry.new(), entries: Entries.new() }
@@ -62,6 +70,35 @@ pub fn Hierarchy.find(self, table: Str, key: read K) -> Definition<V>? fails Pro
 
   order = @ancestry.order(@ancestry.id(table))
   @definition(try @entries.first_owner(order, key), key)
+}
+
+// Returns the first definition of a key that comes after the table `after` in `table`'s order, as
+// `super` does. That may be in a sibling of `after`, which `after` itself doesn't inherit from. It
+// fails with `:not_in_order` unless `after` is the table or one of its ancestors.
+pub fn Hierarchy.find_next(self, table: Str, key: read K, after: Str) -> Definition<V>?
+    fails Problem {
+  from self
+
+  order = @ancestry.order(@ancestry.id(table))
+  at = order.find(@ancestry.id(after)) else fail :not_in_order(NotInOrder { table, after })
+  @definition(try @entries.first_owner(order[at + 1..], key), key)
+}
+
+// Returns the table's own entries that hide an inherited definition, in no particular order.
+pub fn Hierarchy.overrides(self, table: Str) -> List<Override<K, V>> fails Problem {
+  from self
+
+  id = @ancestry.id(table)
+  ancestors = @ancestry.order(id)[1..]
+  var overrides = List<Override<K, V>>()
+  for key in @entries.keys(id) {
+    hidden = ancestors.filter_map(ancestor => @definition(ancestor, key))
+    if not hidden.is_empty() and @entries.get(id, key) is some(value) {
+      overrides.push(Override { key, value, hidden })
+    }
+  }
+
+  overrides
 }
 
 // Returns the keys that the table defines itself, in no particular order.

@@ -157,3 +157,43 @@ test "an optional value of none still hides an inherited one" {
   tables.set("child", "limit", none)
   expect tables.find("child", "limit") is some(found) and found.value is none
 }
+
+// A diamond in which every table defines "size".
+fn sized_diamond() -> Tables {
+  var tables = diamond()
+  for size, table in ["base", "left", "right", "both"] { tables.set(table, "size", size) }
+  tables
+}
+
+test "the next definition depends on the table that's asked" {
+  tables = sized_diamond()
+  expect describe(tables.find_next("both", "size", after: "both")) == "1 from left"
+  expect describe(tables.find_next("both", "size", after: "left")) == "2 from right"
+  expect describe(tables.find_next("left", "size", after: "left")) == "0 from base"
+  expect describe(tables.find_next("both", "size", after: "base")) == "nothing"
+}
+
+test "a next lookup can start at, and pass over, tables without the key" {
+  var tables = diamond()
+  tables.set("base", "size", 1)
+  expect describe(tables.find_next("both", "size", after: "left")) == "1 from base"
+}
+
+test "a next lookup has to start in the table's order" {
+  tables = sized_diamond()
+  expect tables.find_next("left", "size", after: "bsae") fails :unknown_table("bsae")
+  expect refusal(() => { _ = tables.find_next("left", "size", after: "right") })
+    == "left doesn't inherit from right"
+}
+
+test "an override lists all that it hides" {
+  var tables = sized_diamond()
+  tables.set("both", "new", 4)
+  tables.set("left", "color", 5)
+  tables.set("right", "color", 6)
+  [only] = tables.overrides("both") else panic("only size is overridden")
+  expect only.key == "size" and only.value == 3
+  expect only.hidden.map(found => describe(found)) == ["1 from left", "2 from right", "0 from base"]
+  expect tables.overrides("base").is_empty()
+  expect tables.overrides("bsae") fails :unknown_table("bsae")
+}

@@ -1,6 +1,11 @@
 // Why a call was refused, as data and in words.
 
-pub type Problem = unknown_table(Text) | name_taken(Text) | repeated_parent(Text) | clash(Clash)
+pub type Problem =
+  | unknown_table(Text)
+  | name_taken(Text)
+  | repeated_parent(Text)
+  | clash(Clash)
+  | not_in_order(NotInOrder)
 
 // `table` would have no consistent order. The demands form a circle: each one's `second` is the
 // next one's `first`, and the last leads back to the start.
@@ -12,6 +17,9 @@ pub data Demand { first: Text, second: Text, source: Source }
 // A demand comes from the parents that a table declares, or from the order of one of those parents.
 pub type Source = parents_of(Text) | order_of(Text)
 
+// A next lookup was to start after a table that `table` doesn't inherit from.
+pub data NotInOrder { table: Text, after: Text }
+
 Problem is Shown {
   fn text(self) -> Text {
     match self {
@@ -19,6 +27,7 @@ Problem is Shown {
       :name_taken(name) => "there's already a table named {name}"
       :repeated_parent(name) => "{name} is listed as a parent more than once"
       :clash(clash) => "{clash}"
+      :not_in_order(asked) => "{asked.table} doesn't inherit from {asked.after}"
     }
   }
 }
