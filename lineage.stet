@@ -38,6 +38,18 @@ pub fn Hierarchy.add_table(edit self, table: Str, parents: [Str] = []) fails Pro
   _ = @ancestry.add(table, parents)
 }
 
+// Replaces a table's parents, and reorders it and its descendants. It fails with
+// `:repeated_parent`, `:cycle`, or `:clash` if any of those tables would be left without a
+// consistent order.
+pub fn Hierarchy.set_parents(edit self, table: Str, parents: [Str]) fails Problem {
+  @ancestry.set_parents(@ancestry.id(table), parents)
+}
+
+// Fails just as `set_parents` would, but never makes the change.
+pub fn Hierarchy.check_parents(self, table: Str, parents: [Str]) fails Problem {
+  @ancestry.check_parents(@ancestry.id(table), parents)
+}
+
 pub fn Hierarchy.has_table(self, table: Str) -> Bool { @ancestry.has(table) }
 
 // Returns the names of all the tables, sorted.

@@ -197,3 +197,56 @@ test "an override lists all that it hides" {
   expect tables.overrides("base").is_empty()
   expect tables.overrides("bsae") fails :unknown_table("bsae")
 }
+
+test "new parents reorder every descendant" {
+  var tables = build(["base", "extra", "left base", "right base", "both left right", "leaf both"])
+  tables.set_parents("left", ["extra", "base"])
+  expect tables.parents("left") == ["extra", "base"]
+  expect tables.order_text("leaf") == "leaf both left extra right base"
+  tables.set_parents("right", [])
+  expect tables.order_text("leaf") == "leaf both left extra base right"
+}
+
+test "a descendant is reordered after its parents, even if it's older and nearer" {
+  var tables = build(["top", "leaf", "upper top", "lower upper", "extra"])
+  tables.set_parents("leaf", ["lower", "top"])
+  tables.set_parents("top", ["extra"])
+  expect tables.order_text("leaf") == "leaf lower upper top extra"
+}
+
+test "a change that only breaks a distant descendant is refused, and changes nothing" {
+  var tables = build(["x", "y", "a x y", "b x y", "under_a a", "both under_a b"])
+  before = copy tables
+  expect refusal(() => tables.set_parents("a", ["y", "x"]))
+    == "both would have no consistent order: under_a's order has y before x, and "
+      + "b's order has x before y"
+
+  expect tables == before
+}
+
+test "a change can clash with the parents that a descendant declares" {
+  var tables = build(["x", "y", "xy x y"])
+  expect refusal(() => tables.set_parents("y", ["x"]))
+    == "xy would have no consistent order: xy lists x before y, and y's order has y before x"
+}
+
+test "a cycle is refused with its path" {
+  var tables = diamond()
+  expect tables.set_parents("left", ["left"]) fails :cycle(["left", "left"])
+  expect refusal(() => tables.set_parents("base", ["both"]))
+    == "a table would inherit from itself: base -> both -> left -> base"
+}
+
+test "a former parent can become a child" {
+  var tables = build(["a", "b a"])
+  tables.set_parents("b", [])
+  tables.set_parents("a", ["b"])
+  expect tables.order_text("a") == "a b" and tables.order_text("b") == "b"
+}
+
+test "a change can be checked without making it" {
+  tables = diamond()
+  tables.check_parents("both", ["right", "left"])
+  expect tables.check_parents("right", ["left"]) fails :clash(Clash { table: "both", .. })
+  expect tables.check_parents("both", ["left", "left"]) fails :repeated_parent("left")
+}

@@ -4,6 +4,9 @@ pub type Problem =
   | unknown_table(Text)
   | name_taken(Text)
   | repeated_parent(Text)
+  // A table would inherit from itself. The list begins and ends with it, and each table in the list
+  // would have the next as a parent.
+  | cycle(List<Text>)
   | clash(Clash)
   | not_in_order(NotInOrder)
 
@@ -26,6 +29,7 @@ Problem is Shown {
       :unknown_table(name) => "there's no table named {name}"
       :name_taken(name) => "there's already a table named {name}"
       :repeated_parent(name) => "{name} is listed as a parent more than once"
+      :cycle(path) => "a table would inherit from itself: {path.join(" -> ")}"
       :clash(clash) => "{clash}"
       :not_in_order(asked) => "{asked.table} doesn't inherit from {asked.after}"
     }
