@@ -67,6 +67,14 @@ pub fn Ancestry.check_parents(self, id: Id, parent_names: [Str]) fails Problem {
   _ = @plan(id, @parent_ids(parent_names))
 }
 
+pub fn Ancestry.remove(edit self, id: Id) fails Problem {
+  if not @children[id].is_empty() { fail :has_children(@names(@children[id].keys()).sorted()) }
+  unlink(edit @children, id, @nodes[id].parents)
+  @children.swap_remove(id)
+  @ids.swap_remove(@nodes[id].name)
+  @nodes.swap_remove(id)
+}
+
 // Works out the orders that a table and its descendants would have if it had these parents.
 fn Ancestry.plan(self, id: Id, new_parents: [Id]) -> Map<Id, List<Id>> fails Problem {
   if @heir_among(new_parents, id) is some(parent) { fail :cycle(@names([id] + @path(parent, id))) }

@@ -32,3 +32,5 @@ pub fn Entries.remove(edit self, table: Id, key: read K) -> V? {
   edit entries = try @tables.get(table)
   entries.swap_remove(key)
 }
+
+pub fn Entries.remove_table(edit self, table: Id) { _ = @tables.swap_remove(table) }

@@ -50,6 +50,13 @@ pub fn Hierarchy.check_parents(self, table: Str, parents: [Str]) fails Problem {
   @ancestry.check_parents(@ancestry.id(table), parents)
 }
 
+// Removes a table and its entries. It fails with `:has_children` while the table is a parent.
+pub fn Hierarchy.remove_table(edit self, table: Str) fails Problem {
+  id = @ancestry.id(table)
+  @ancestry.remove(id)
+  @entries.remove_table(id)
+}
+
 pub fn Hierarchy.has_table(self, table: Str) -> Bool { @ancestry.has(table) }
 
 // Returns the names of all the tables, sorted.

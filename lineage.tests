@@ -250,3 +250,21 @@ test "a change can be checked without making it" {
   expect tables.check_parents("right", ["left"]) fails :clash(Clash { table: "both", .. })
   expect tables.check_parents("both", ["left", "left"]) fails :repeated_parent("left")
 }
+
+test "a table can be removed once it has no children" {
+  var tables = diamond()
+  expect refusal(() => tables.remove_table("base")) == "the table is still a parent of left, right"
+  tables.remove_table("both")
+  tables.remove_table("left")
+  tables.set_parents("right", [])
+  tables.remove_table("base")
+  expect tables.tables() == ["right"]
+  expect tables.remove_table("base") fails :unknown_table("base")
+}
+
+test "a new table gets nothing from a removed one of the same name" {
+  var tables = sized_diamond()
+  tables.remove_table("both")
+  tables.add_table("both")
+  expect tables.order_text("both") == "both" and tables.keys("both") == []
+}

@@ -8,6 +8,8 @@ pub type Problem =
   // would have the next as a parent.
   | cycle(List<Text>)
   | clash(Clash)
+  // The table can't be removed while it's a parent of these, which are sorted.
+  | has_children(List<Text>)
   | not_in_order(NotInOrder)
 
 // `table` would have no consistent order. The demands form a circle: each one's `second` is the
@@ -31,6 +33,7 @@ Problem is Shown {
       :repeated_parent(name) => "{name} is listed as a parent more than once"
       :cycle(path) => "a table would inherit from itself: {path.join(" -> ")}"
       :clash(clash) => "{clash}"
+      :has_children(names) => "the table is still a parent of {names.join(", ")}"
       :not_in_order(asked) => "{asked.table} doesn't inherit from {asked.after}"
     }
   }
