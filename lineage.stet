@@ -4,6 +4,7 @@ pub module
 
 import ./ancestry { Ancestry, Id }
 import ./entries { Entries }
+import ./memo { Memo }
 import ./problems
 
 pub type Problem = problems.Problem
@@ -16,7 +17,11 @@ pub type NotInOrder = problems.NotInOrder
 //
 // A call that names a table which doesn't exist fails with `:unknown_table`. A call that fails
 // changes nothing.
-pub type Hierarchy<K: Key + Copy + Owned, V: Owned> { ancestry: Ancestry, entries: Entries<K, V> }
+pub type Hierarchy<K: Key + Copy + Owned, V: Owned> {
+  ancestry: Ancestry,
+  entries: Entries<K, V>,
+  memo: Memo<K>,
+}
 
 // A value, and the table that defines it. Both are borrowed from the hierarchy.
 pub data Definition<V: Owned> { table: Str, value: read V }
@@ -29,7 +34,7 @@ pub data Override<K: Key + Copy + Owned, V: Owned> {
 }
 
 pub fn Hierarchy.new() -> Hierarchy<K, V> {
-  Hierarchy { ancestry: Ancestry.new(), entries: Entries.new() }
+  Hierarchy { ancestry: Ancestry.new(), entries: Entries.new(), memo: Memo.new() }
 }
 
 // Adds an empty table. Its parents have to exist, and an earlier one wins over a later one. It
@@ -43,6 +48,7 @@ pub fn Hierarchy.add_table(edit self, table: Str, parents: [Str] = []) fails Pro
 // consistent order.
 pub fn Hierarchy.set_parents(edit self, table: Str, parents: [Str]) fails Problem {
   @ancestry.set_parents(@ancestry.id(table), parents)
+  @memo = Memo.new()
 }
 
 // Fails just as `set_parents` would, but never makes the change.
@@ -55,6 +61,7 @@ pub fn Hierarchy.remove_table(edit self, table: Str) fails Problem {
   id = @ancestry.id(table)
   @ancestry.remove(id)
   @entries.remove_table(id)
+  @memo = Memo.new()
 }
 
 pub fn Hierarchy.has_table(self, table: Str) -> Bool { @ancestry.has(table) }
@@ -75,20 +82,39 @@ pub fn Hierarchy.order(self, table: Str) -> List<Text> fails Problem {
 // Defines a key in the table itself. It returns the table's own earlier value, if it had one.
 pub fn Hierarchy.set(edit self, table: Str, key: read K, take value: V) -> ignorable V?
     fails Problem {
-  @entries.put(@ancestry.id(table), key, value)
+  replaced = @entries.put(@ancestry.id(table), key, value)
+  if replaced is none { @memo.forget_key(key) }
+  replaced
 }
 
 // Removes the table's own definition of a key, and returns it. An inherited one then shows again.
 pub fn Hierarchy.unset(edit self, table: Str, key: read K) -> ignorable V? fails Problem {
-  @entries.remove(@ancestry.id(table), key)
+  removed = @entries.remove(@ancestry.id(table), key)
+  if removed is not none { @memo.forget_key(key) }
+  removed
 }
 
-// Returns the first definition of a key along the table's order.
+// Returns a copy of the first value that a key has along the table's order. It remembers where that
+// was, so asking again takes constant time.
+pub fn Hierarchy.get<K, V: Owned + Copy>(edit self, table: Str, key: read K) -> V? fails Problem {
+  owner = try @locate(@ancestry.id(table), key)
+  @entries.get(owner, key)
+}
+
+// Returns the first definition of a key along the table's order, without copying its value. It uses
+// a remembered lookup if there is one, but can't add one, since it only reads the hierarchy.
 pub fn Hierarchy.find(self, table: Str, key: read K) -> Definition<V>? fails Problem {
   from self
 
-  order = @ancestry.order(@ancestry.id(table))
-  @definition(try @entries.first_owner(order, key), key)
+  id = @ancestry.id(table)
+  owner = @memo.owner(id, key) else try @entries.first_owner(@ancestry.order(id), key)
+  @definition(owner, key)
+}
+
+// Remembers a lookup as `get` does, to speed up `find` for values that are costly or impossible to
+// copy.
+pub fn Hierarchy.remember(edit self, table: Str, key: read K) fails Problem {
+  _ = @locate(@ancestry.id(table), key)
 }
 
 // Returns the first definition of a key that comes after the table `after` in `table`'s order, as
@@ -130,6 +156,22 @@ pub fn Hierarchy.keys(self, table: Str) -> List<K> fails Problem {
   var keys = Set<K>()
   for owner in @ancestry.order(@ancestry.id(table)) { keys.extend(@entries.keys(owner)) }
   keys.into_list()
+}
+
+// Returns how many lookups are remembered.
+pub fn Hierarchy.remembered_count(self) -> Int { @memo.size() }
+
+// Frees the memory that remembered lookups take. No answer changes.
+pub fn Hierarchy.forget_lookups(edit self) { @memo = Memo.new() }
+
+// Returns the table that a lookup finds the key in, and remembers it.
+fn Hierarchy.locate(edit self, table: Id, key: read K) -> Id? {
+  if @memo.owner(table, key) is some(owner) { return owner }
+
+  // A miss isn't remembered, or asking for made-up keys could fill the memory.
+  owner = try @entries.first_owner(@ancestry.order(table), key)
+  @memo.remember(table, key, owner)
+  owner
 }
 
 fn Hierarchy.definition(self, owner: Id, key: read K) -> Definition<V>? {

@@ -268,3 +268,61 @@ test "a new table gets nothing from a removed one of the same name" {
   tables.add_table("both")
   expect tables.order_text("both") == "both" and tables.keys("both") == []
 }
+
+test "a remembered lookup follows edits to entries" {
+  var tables = diamond()
+  expect tables.get("both", "size") is none
+  tables.set("base", "size", 1)
+  expect tables.get("both", "size") == 1
+  tables.set("base", "size", 2)
+  expect tables.get("both", "size") == 2
+  tables.set("right", "size", 3)
+  expect tables.get("both", "size") == 3
+  tables.unset("right", "size")
+  expect tables.get("both", "size") == 2
+  tables.unset("base", "size")
+  expect tables.get("both", "size") is none
+}
+
+test "a remembered lookup follows edits to the hierarchy" {
+  var tables = sized_diamond()
+  tables.add_table("leaf", ["both"])
+  tables.unset("both", "size")
+  expect tables.get("leaf", "size") == 1
+  tables.set_parents("both", ["right", "left"])
+  expect tables.get("leaf", "size") == 2
+  tables.remove_table("leaf")
+  expect tables.remembered_count() == 0
+  expect tables.get("leaf", "size") fails :unknown_table("leaf")
+  tables.add_table("leaf")
+  expect tables.get("leaf", "size") is none
+}
+
+test "a lookup stays remembered through edits that can't move it" {
+  var tables = sized_diamond()
+  expect tables.get("both", "size") == 3 and tables.get("left", "size") == 1
+  tables.set("left", "size", 9)
+  tables.set("left", "color", 1)
+  tables.add_table("leaf", ["both"])
+  tables.unset("leaf", "size")
+  expect tables.set_parents("right", ["left"]) fails :clash(_)
+  expect tables.remembered_count() == 2
+  tables.forget_lookups()
+  expect tables.remembered_count() == 0 and tables.get("left", "size") == 9
+}
+
+test "misses take no memory" {
+  var tables = sized_diamond()
+  for n in 0..100 { expect tables.get("both", "key {n}") is none }
+  expect tables.remembered_count() == 0
+}
+
+test "find shares what's remembered, and follows edits too" {
+  var tables = diamond()
+  tables.set("base", "size", 1)
+  tables.remember("both", "size")
+  expect tables.remembered_count() == 1 and describe(tables.find("both", "size")) == "1 from base"
+  tables.set("right", "size", 2)
+  expect describe(tables.find("both", "size")) == "2 from right"
+  expect tables.remember("bsae", "size") fails :unknown_table("bsae")
+}
