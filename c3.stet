@@ -3,6 +3,8 @@
 // Each step takes the first list's head that no list has in its tail. A count of each item's places
 // in the tails makes that test one lookup, so a step takes time only for the number of lists.
 
+part proofs/c3
+
 // The list at this index has `first` somewhere before `second`.
 pub data Demand { list: Size, first: Int, second: Int }
 
@@ -11,8 +13,33 @@ pub data Demand { list: Size, first: Int, second: Int }
 pub data Deadlock { demands: List<Demand> }
 
 pub fn merge(lists: [List<Int>]) -> List<Int> fails Deadlock {
+  claim if succeeds {
+    is_merge(lists, result) and prefers_earlier_lists(lists, result)
+  }
+
+  claim if succeeds {
+    every list in lists { list.size <= result.size }
+  }
+
+  claim if fails deadlock { is_circle(lists, deadlock.demands) }
+
   var merged = List<Int>(), heads = List<Size>.filled(lists.size, 0), waiting = count_tails(lists)
   while free_head(lists, heads, waiting) is some(item) {
+    invariant fits(lists, heads) and is_counted(lists, heads, waiting)
+    invariant is_taken(lists, heads, merged)
+    invariant every list in lists { keeps_order(merged, list) }
+    invariant has_no_repeats(merged)
+    invariant every taken in merged { is_listed(lists, taken) }
+    invariant every head in heads { head <= merged.size }
+    invariant prefers_earlier_lists(lists, merged)
+
+    prove not merged.has(item)
+    prove every list in lists { keeps_order(merged + [item], list) } by {
+      take_keeps_order(merged, list, item)
+    }
+
+    proof first_free_is_preferred(lists, heads, merged, item)
+
     merged.push(item)
     advance(lists, edit heads, edit waiting, item)
   }
@@ -26,9 +53,25 @@ pub fn merge(lists: [List<Int>]) -> List<Int> fails Deadlock {
 
 // Counts how often each item comes after the head of a list.
 fn count_tails(lists: [List<Int>]) -> Map<Int, Int> {
+  claim every item: Int {
+    (result.get(item) else 0) == lists.sum(list => tail(list, 0).count_of(item))
+  }
+
   var waiting = Map<Int, Int>()
-  for list in lists {
-    for at in 1..list.size { waiting[list[at]] = (waiting.get(list[at]) else 0) + 1 }
+  for done, list in lists {
+    invariant every item: Int {
+      (waiting.get(item) else 0) == lists[..done].sum(each => tail(each, 0).count_of(item))
+    }
+
+    spec before = waiting
+    for at in 1..list.size {
+      invariant every item: Int {
+        (waiting.get(item) else 0)
+          == (before.get(item) else 0) + tail(list, 0)[..at - 1].count_of(item)
+      }
+
+      waiting[list[at]] = (waiting.get(list[at]) else 0) + 1
+    }
   }
 
   waiting
@@ -36,8 +79,18 @@ fn count_tails(lists: [List<Int>]) -> Map<Int, Int> {
 
 // Returns the first head that's in no tail. `heads` has the position that each list has reached.
 fn free_head(lists: [List<Int>], heads: [Size], waiting: Map<Int, Int>) -> Int? {
+  proved require fits(lists, heads) and is_counted(lists, heads, waiting)
+  claim if result is some(item) {
+    is_first_free(lists, heads, item)
+  } else {
+    is_stuck(lists, heads, lists.size)
+  }
+
   for at, list in lists {
+    invariant is_stuck(lists, heads, at)
+
     head = list.get(heads[at]) else continue
+    proof no_waits_means_no_tail(lists, heads, head)
     if (waiting.get(head) else 0) == 0 { return head }
   }
 
@@ -46,9 +99,26 @@ fn free_head(lists: [List<Int>], heads: [Size], waiting: Map<Int, Int>) -> Int? 
 
 // Moves on each list whose head is `item`, so that its next item leaves the tail.
 fn advance(lists: [List<Int>], edit heads: List<Size>, edit waiting: Map<Int, Int>, item: Int) {
+  proved require fits(lists, heads) and is_counted(lists, heads, waiting)
+  claim fits(lists, heads) and is_counted(lists, heads, waiting)
+  claim every at, list in lists { heads[at] == moved(list, (old heads)[at], item) }
+
   for at, list in lists {
+    invariant fits(lists, heads) and is_counted(lists, heads, waiting)
+    invariant every k in 0..lists.size {
+      heads[k] == if k < at { moved(lists[k], (old heads)[k], item) } else { (old heads)[k] }
+    }
+
     if list.get(heads[at]) != item { continue }
+    spec before = heads
     heads[at] += 1
+    prove every other: Int {
+      waits(lists, heads, other)
+        == waits(lists, before, other) - if list.get(heads[at]) == other { 1 } else { 0 }
+    } by {
+      one_less_wait(lists, before, heads, at, other)
+    }
+
     if list.get(heads[at]) is some(head) { waiting[head] -= 1 }
   }
 }
@@ -56,8 +126,14 @@ fn advance(lists: [List<Int>], edit heads: List<Size>, edit waiting: Map<Int, In
 // When the merge is stuck, every head is in some list's tail, and so waits for that list's head.
 // Following those waits from any unfinished list has to come back to a list that it has passed.
 fn find_circle(lists: [List<Int>], heads: [Size], start: Size) -> List<Demand> {
+  claim is_circle(lists, result)
+
   var trail = List<Demand>(), second = lists[start][heads[start]]
   loop {
+    invariant every demand in trail { is_made(lists, demand) }
+    invariant every at in 1..trail.size { trail[at].second == trail[at - 1].first }
+    invariant trail.is_empty() or trail[trail.size - 1].first == second
+
     list = blocker(lists, heads, second)
     first = lists[list][heads[list]]
     trail.push(Demand { list, first, second })
@@ -76,4 +152,80 @@ fn blocker(lists: [List<Int>], heads: [Size], item: Int) -> Size {
   }
 
   panic("a head that isn't free is in some tail")
+}
+
+// The claims above are written in terms of these definitions, which are never compiled.
+
+// `merged` has each of the lists' items once and nothing else, and reverses no list.
+pub spec fn is_merge(lists: [List<Int>], merged: [Int]) -> Bool {
+  has_no_repeats(merged)
+    and (every item in merged { is_listed(lists, item) })
+    and every list in lists { respects(merged, list) }
+}
+
+// This is what sets C3 apart from other merges. Each item comes from the first list that has one
+// which could go next.
+pub spec fn prefers_earlier_lists(lists: [List<Int>], merged: [Int]) -> Bool {
+  every n in 0..merged.size { is_preferred(lists, merged[..n], merged[n]) }
+}
+
+spec fn is_preferred(lists: [List<Int>], taken: [Int], item: Int) -> Bool {
+  any at in 0..lists.size {
+    lists[at].has(item) and every k in 0..at {
+      every other in lists[k] { taken.has(other) or has_to_wait(lists, taken, other) }
+    }
+  }
+}
+
+spec fn has_to_wait(lists: [List<Int>], taken: [Int], item: Int) -> Bool {
+  any list in lists {
+    any at in 0..list.size { not taken.has(list[at]) and tail(list, at).has(item) }
+  }
+}
+
+// `order` has all of the list's items, in the list's order.
+pub spec fn respects(order: [Int], list: [Int]) -> Bool {
+  (every item in list { order.has(item) }) and every j in 0..list.size {
+    every i in 0..j { rank(order, list[i]) < rank(order, list[j]) }
+  }
+}
+
+pub spec fn rank(order: [Int], item: Int) -> Int { order.find(item) else order.size }
+
+pub spec fn has_no_repeats(order: [Int]) -> Bool {
+  every j in 0..order.size {
+    every i in 0..j { order[i] != order[j] }
+  }
+}
+
+pub spec fn is_listed(lists: [List<Int>], item: Int) -> Bool {
+  any list in lists { list.has(item) }
+}
+
+pub spec fn is_circle(lists: [List<Int>], demands: [Demand]) -> Bool {
+  demands.size > 0
+    and (every demand in demands { is_made(lists, demand) })
+    and (every at in 1..demands.size { demands[at - 1].second == demands[at].first })
+    and demands[demands.size - 1].second == demands[0].first
+}
+
+spec fn is_made(lists: [List<Int>], demand: Demand) -> Bool {
+  demand.list < lists.size and any at, item in lists[demand.list] {
+    item == demand.first and tail(lists[demand.list], at).has(demand.second)
+  }
+}
+
+spec fn tail(list: [Int], head: Int) -> [Int] {
+  if 0 <= head < list.size { list[head + 1..] } else { [] }
+}
+
+// A deadlock is never a false alarm: whatever order one tries, it goes against some list.
+pub proof fn no_order_meets_a_circle(lists: [List<Int>], demands: [Demand], order: [Int]) {
+  require is_circle(lists, demands)
+  claim any list in lists { not respects(order, list) }
+
+  if every list in lists { respects(order, list) } {
+    prove every demand in demands { rank(order, demand.first) < rank(order, demand.second) }
+    ranks_rise(demands, order, demands.size - 1)
+  }
 }

@@ -1,0 +1,100 @@
+// The terms and lemmas that the merge's loops are proved with.
+part of c3
+
+spec fn fits(lists: [List<Int>], heads: [Size]) -> Bool {
+  heads.size == lists.size and every at, list in lists { heads[at] <= list.size }
+}
+
+// The items that have been merged are just those before the heads.
+spec fn is_taken(lists: [List<Int>], heads: [Size], merged: [Int]) -> Bool {
+  heads.size == lists.size and every at, list in lists {
+    every i, item in list { merged.has(item) == (i < heads[at]) }
+  }
+}
+
+// Like `respects`, for an order that doesn't have all of the list yet.
+spec fn keeps_order(order: [Int], list: [Int]) -> Bool {
+  every j in 0..list.size {
+    every i in 0..j {
+      if order.has(list[j]) { rank(order, list[i]) < rank(order, list[j]) }
+    }
+  }
+}
+
+spec fn moved(list: [Int], head: Int, taken: Int) -> Int {
+  if 0 <= head < list.size and list[head] == taken { head + 1 } else { head }
+}
+
+spec fn waits(lists: [List<Int>], heads: [Size], item: Int) -> Int {
+  range_list(0, lists.size).sum(at => tail(lists[at], heads.get(at) else 0).count_of(item))
+}
+
+spec fn is_counted(lists: [List<Int>], heads: [Size], waiting: Map<Int, Int>) -> Bool {
+  every item: Int { (waiting.get(item) else 0) == waits(lists, heads, item) }
+}
+
+spec fn is_in_a_tail(lists: [List<Int>], heads: [Size], item: Int) -> Bool {
+  heads.size == lists.size and any at, list in lists { tail(list, heads[at]).has(item) }
+}
+
+// None of the first `count` lists has a free head.
+spec fn is_stuck(lists: [List<Int>], heads: [Size], count: Int) -> Bool {
+  heads.size == lists.size and count <= lists.size and every at in 0..count {
+    if heads[at] < lists[at].size { is_in_a_tail(lists, heads, lists[at][heads[at]]) }
+  }
+}
+
+spec fn is_first_free(lists: [List<Int>], heads: [Size], item: Int) -> Bool {
+  heads.size == lists.size
+    and not is_in_a_tail(lists, heads, item)
+    and any at, list in lists { list.get(heads[at]) == item and is_stuck(lists, heads, at) }
+}
+
+proof fn no_waits_means_no_tail(lists: [List<Int>], heads: [Size], item: Int) {
+  require fits(lists, heads)
+  claim (waits(lists, heads, item) == 0) == not is_in_a_tail(lists, heads, item)
+}
+
+proof fn one_less_wait(lists: [List<Int>], before: [Size], after: [Size], at: Int, item: Int) {
+  require fits(lists, before), 0 <= at < lists.size, after.size == before.size
+  require after[at] == before[at] + 1,
+    every k in 0..before.size { k == at or after[k] == before[k] }
+  claim waits(lists, after, item)
+    == waits(lists, before, item) - if lists[at].get(after[at]) == item { 1 } else { 0 }
+
+  sum_differs_at(
+    range_list(0, lists.size),
+    at,
+    k => tail(lists[k], before.get(k) else 0).count_of(item),
+    k => tail(lists[k], after.get(k) else 0).count_of(item),
+  )
+}
+
+proof fn take_keeps_order(order: [Int], list: [Int], item: Int) {
+  require keeps_order(order, list), not order.has(item)
+  require every j in 0..list.size {
+    every i in 0..j {
+      if list[j] == item { order.has(list[i]) }
+    }
+  }
+
+  claim keeps_order(order + [item], list)
+}
+
+proof fn first_free_is_preferred(lists: [List<Int>], heads: [Size], merged: [Int], item: Int) {
+  require fits(lists, heads), is_taken(lists, heads, merged), is_first_free(lists, heads, item)
+  require prefers_earlier_lists(lists, merged)
+  claim prefers_earlier_lists(lists, merged + [item])
+
+  prove is_preferred(lists, merged, item)
+  prove every n in 0..=merged.size { (merged + [item])[..n] == merged[..n] }
+}
+
+proof fn ranks_rise(demands: [Demand], order: [Int], last: Int) {
+  require 0 <= last < demands.size
+  require every demand in demands { rank(order, demand.first) < rank(order, demand.second) }
+  require every at in 1..demands.size { demands[at - 1].second == demands[at].first }
+  claim rank(order, demands[0].first) < rank(order, demands[last].second)
+
+  if last > 0 { ranks_rise(demands, order, last - 1) }
+}
