@@ -1,4 +1,7 @@
 // The tables' names, parents and C3 orders. It knows nothing of their entries.
+
+part proofs/ancestry
+
 import ./c3
 import ./problems { Clash, Demand, Problem }
 
@@ -15,6 +18,10 @@ pub type Ancestry {
   ids: Map<Text, Id>,
   next_id: Id,
 }
+  claim is_ordered(@nodes)
+  claim is_linked(@nodes, @children)
+  claim every name, id in @ids { @nodes.has(id) and @nodes[id].name == name }
+  claim every id, node in @nodes { id < @next_id and @ids.get(node.name) == id }
 
 pub fn Ancestry.new() -> Ancestry {
   Ancestry { nodes: Map(), children: Map(), ids: Map(), next_id: 0 }
@@ -37,74 +44,150 @@ pub fn Ancestry.parents(self, id: Id) -> [Id] { @nodes[id].parents }
 pub fn Ancestry.order(self, id: Id) -> [Id] { @nodes[id].order }
 
 pub fn Ancestry.add(edit self, name: Str, parent_names: [Str]) -> Id fails Problem {
+  claim if fails { identical(self, old self) }
+  claim if succeeds { not (old self).holds(result) and @id_of(name) == result }
+  claim if succeeds { @are_named(@parents_of(result), parent_names) }
+  claim if succeeds {
+    every other: Id {
+      if (old self).holds(other) {
+        @holds(other) and @order_of(other) == (old self).order_of(other)
+      }
+    }
+  }
+
   if @has(name) { fail :name_taken(name) }
   id = @next_id
   parents = @parent_ids(parent_names)
-  order = linearize(id, parents, parents.map(parent => @nodes[parent].order)) catch deadlock {
+  order = linearize(@nodes, Map(), id, parents) catch deadlock {
     fail :clash(@explain(deadlock, name, parents))
   }
 
+  spec before = @nodes
   @children[id] = Set()
   link(edit @children, id, parents)
   @nodes[id] = Node { name, parents, order }
+  proof adding_keeps_order(before, @nodes, id)
   @ids[name] = id
   @next_id += 1
   id
 }
 
 pub fn Ancestry.set_parents(edit self, id: Id, parent_names: [Str]) fails Problem {
+  proved require @holds(id)
+  claim if fails { identical(self, old self) }
+  claim if succeeds { @are_named(@parents_of(id), parent_names) }
+  claim every other: Id {
+    other == id or @parents_of(other) == (old self).parents_of(other)
+  }
+
+  claim every name: Text { @id_of(name) == (old self).id_of(name) }
+
   parents = @parent_ids(parent_names)
   orders = @plan(id, parents)
 
   // Nothing can fail from here on.
   unlink(edit @children, id, @nodes[id].parents)
   link(edit @children, id, parents)
-  @nodes[id].parents = parents
-  for (table, order) in take orders.into_list() { @nodes[table].order = order }
+  apply(edit @nodes, id, parents, orders)
 }
 
 pub fn Ancestry.check_parents(self, id: Id, parent_names: [Str]) fails Problem {
+  proved require @holds(id)
+
   _ = @plan(id, @parent_ids(parent_names))
 }
 
 pub fn Ancestry.remove(edit self, id: Id) fails Problem {
+  proved require @holds(id)
+  claim if fails { identical(self, old self) }
+
   if not @children[id].is_empty() { fail :has_children(@names(@children[id].keys()).sorted()) }
+  prove every child, node in @nodes {
+    not is_child(@children, id, child) and not node.parents.has(id)
+  }
+
   unlink(edit @children, id, @nodes[id].parents)
   @children.swap_remove(id)
   @ids.swap_remove(@nodes[id].name)
+  spec before = @nodes
   @nodes.swap_remove(id)
+  proof removing_keeps_order(before, @nodes, id)
 }
 
 // Works out the orders that a table and its descendants would have if it had these parents.
 fn Ancestry.plan(self, id: Id, new_parents: [Id]) -> Map<Id, List<Id>> fails Problem {
+  proved require @holds(id) and every parent in new_parents { @nodes.has(parent) }
+  claim if succeeds { is_plan(@nodes, result, id, new_parents) }
+
   if @heir_among(new_parents, id) is some(parent) { fail :cycle(@names([id] + @path(parent, id))) }
 
-  // A table's order is longer than its parents' orders, so this puts the parents first.
-  var affected = @family(id)
-  affected.sort_by_int(table => @nodes[table].order.size)
-
+  affected = @family(id)
+  prove every parent in new_parents { not affected.has(parent) }
   var orders = Map<Id, List<Id>>()
-  for table in affected {
+  proof plan_starts(@nodes, orders, id, new_parents, affected)
+  for at, table in affected {
+    invariant is_planned_up_to(@nodes, orders, id, new_parents, affected, at)
+
     parents = if table == id { new_parents } else { @parents(table) }
-    inherited = parents.map(parent => orders.get(parent) else @nodes[parent].order)
-    orders[table] = linearize(table, parents, inherited) catch deadlock {
+    order = linearize(@nodes, orders, table, parents) catch deadlock {
       fail :clash(@explain(deadlock, @name(table), parents))
     }
+
+    spec before = orders
+    orders[table] = order
+    proof plan_grows(@nodes, before, orders, id, new_parents, affected, at)
   }
 
   orders
 }
 
-// Returns a table and all of its descendants.
+// Returns a table and all of its descendants, with each one after its parents.
 fn Ancestry.family(self, id: Id) -> List<Id> {
+  proved require @holds(id)
+  claim is_family(@nodes, id, result)
+
+  found = descendants(@nodes, @children, id)
+  var family = found.keys()
+  prove every table: Id { family.has(table) == found.has(table) }
+
+  // A table's order is longer than its parents' orders.
+  family.sort_by_int(table => @nodes[table].order.size)
+  prove every table: Id { family.has(table) == found.has(table) }
+  prove every table, node in @nodes {
+    every parent in node.parents { is_child(@children, parent, table) }
+  }
+
+  proof sorting_puts_parents_first(@nodes, family)
+  family
+}
+
+fn descendants(nodes: Map<Id, Node>, children: Map<Id, Set<Id>>, id: Id) -> Set<Id> {
+  proved require is_ordered(nodes) and is_linked(nodes, children) and nodes.has(id)
+  claim result.has(id)
+  claim every table in result { nodes.has(table) and nodes[table].order.has(id) }
+  claim every table in result {
+    every child in children[table] { result.has(child) }
+  }
+
   var found = Set.of([id]), at = 0
+  proof follows_parents(nodes, id)
   while at < found.size {
+    invariant 0 <= at <= found.size and found.has(id)
+    invariant every each in found { nodes.has(each) and nodes[each].order.has(id) }
+    invariant every i in 0..at {
+      every child in children[found.key_at(i)] { found.has(child) }
+    }
+
     table = found.key_at(at)
-    found.add_all(@children[table])
+    prove every child in children[table] { nodes.has(child) and nodes[child].order.has(id) } by {
+      follows_parents(nodes, child)
+    }
+
+    found.add_all(children[table])
     at += 1
   }
 
-  found.into_list()
+  found
 }
 
 // Returns the first of these tables that is `ancestor`, or inherits from it.
@@ -124,20 +207,73 @@ fn Ancestry.path(self, start: Id, ancestor: Id) -> List<Id> {
 }
 
 fn Ancestry.parent_ids(self, names: [Str]) -> List<Id> fails Problem {
+  claim if succeeds {
+    every parent in result { @nodes.has(parent) }
+  }
+
+  claim if succeeds { @are_named(result, names) }
+
   var seen = Set<Id>()
-  for name in names {
+  for at, name in names {
+    invariant seen.size == at and every i in 0..at { @ids.get(names[i]) == seen.key_at(i) }
+
     if not seen.add(@id(name)) { fail :repeated_parent(name) }
   }
 
   seen.into_list()
 }
 
-// `inherited` has each parent's order. The list of parents is merged after those.
-fn linearize(id: Id, parents: [Id], take inherited: List<List<Id>>) -> List<Id> fails c3.Deadlock {
-  inherited.push(parents)
-  var order = c3.merge(inherited)
+// Merges the parents' orders, and then the list of parents. An order in `planned` takes the place
+// of a parent's present one.
+fn linearize(nodes: Map<Id, Node>, planned: Map<Id, List<Id>>, id: Id, parents: [Id]) -> List<Id>
+    fails c3.Deadlock {
+  proved require every parent in parents { nodes.has(parent) }
+  claim if succeeds {
+    is_linearization(id, planned_lists(nodes, planned, parents), result)
+  }
+
+  var lists = parents.map(parent => planned.get(parent) else nodes[parent].order)
+  lists.push(parents)
+  prove lists == planned_lists(nodes, planned, parents)
+  var order = c3.merge(lists)
+  spec merged = order
   order.insert(0, id)
+  prove order[1..] == merged
   order
+}
+
+fn apply(
+  edit nodes: Map<Id, Node>,
+  id: Id,
+  take parents: List<Id>,
+  take orders: Map<Id, List<Id>>,
+) {
+  proved require nodes.has(id) and is_plan(nodes, orders, id, parents)
+  claim is_ordered(nodes)
+  claim every table: Id { nodes.has(table) == (old nodes).has(table) }
+  claim every table, node in nodes {
+    node.name == (old nodes)[table].name
+      and node.parents == planned_parents(old nodes, table, id, old parents)
+  }
+
+  nodes[id].parents = parents
+  for table, order in orders {
+    invariant every each: Id { nodes.has(each) == (old nodes).has(each) }
+    invariant every each, node in nodes {
+      node.name == (old nodes)[each].name
+        and node.parents == planned_parents(old nodes, each, id, old parents)
+        and node.order
+          == if _rest.has(each) {
+            (old nodes)[each].order
+          } else {
+            planned_order(old nodes, orders, each)
+          }
+    }
+
+    nodes[table].order = order
+  }
+
+  proof applying_keeps_order(old nodes, nodes, orders, id, old parents)
 }
 
 // Puts names to a deadlock from `linearize`.
@@ -156,9 +292,96 @@ fn Ancestry.explain(self, deadlock: c3.Deadlock, table: Str, parents: [Id]) -> C
 }
 
 fn link(edit children: Map<Id, Set<Id>>, child: Id, parents: [Id]) {
-  for parent in parents { children[parent].add(child) }
+  claim every table: Id { children.has(table) == (old children).has(table) }
+  claim every table: Id {
+    every other: Id {
+      is_child(children, table, other)
+        == (is_child(old children, table, other) or (other == child and parents.has(table)))
+    }
+  }
+
+  for at, parent in parents {
+    invariant every table: Id { children.has(table) == (old children).has(table) }
+    invariant every table: Id {
+      every other: Id {
+        is_child(children, table, other)
+          == (is_child(old children, table, other) or (other == child and parents[..at].has(table)))
+      }
+    }
+
+    children[parent].add(child)
+  }
 }
 
 fn unlink(edit children: Map<Id, Set<Id>>, child: Id, parents: [Id]) {
-  for parent in parents { children[parent].swap_remove(child) }
+  claim every table: Id { children.has(table) == (old children).has(table) }
+  claim every table: Id {
+    every other: Id {
+      is_child(children, table, other)
+        == (is_child(old children, table, other) and not (other == child and parents.has(table)))
+    }
+  }
+
+  for at, parent in parents {
+    invariant every table: Id { children.has(table) == (old children).has(table) }
+    invariant every table: Id {
+      every other: Id {
+        is_child(children, table, other)
+          == (is_child(old children, table, other)
+            and not (other == child and parents[..at].has(table)))
+      }
+    }
+
+    children[parent].swap_remove(child)
+  }
+}
+
+// The claims above are written in terms of these definitions, which are never compiled.
+
+pub spec fn Ancestry.holds(self, id: Id) -> Bool { @nodes.has(id) }
+
+pub spec fn Ancestry.id_of(self, name: Str) -> Id? { @ids.get(name) }
+
+pub spec fn Ancestry.order_of(self, id: Id) -> [Id] { order_in(@nodes, id) }
+
+pub spec fn Ancestry.parents_of(self, id: Id) -> [Id] { @nodes.get(id)?.parents else [] }
+
+pub spec fn Ancestry.are_named(self, ids: [Id], names: [Str]) -> Bool {
+  ids.size == names.size and every at, name in names { @id_of(name) == ids[at] }
+}
+
+// Every table's order is the C3 linearization of its parents as they are now.
+spec fn is_ordered(nodes: Map<Id, Node>) -> Bool {
+  every id, node in nodes {
+    (every parent in node.parents { nodes.has(parent) })
+      and is_linearization(id, lists_to_merge(nodes, node.parents), node.order)
+  }
+}
+
+spec fn is_linearization(id: Id, lists: [List<Id>], order: [Id]) -> Bool {
+  opaque
+
+  order.size > 0
+    and order[0] == id
+    and c3.is_merge(lists, order[1..])
+    and c3.prefers_earlier_lists(lists, order[1..])
+    and every list in lists { list.size < order.size }
+}
+
+spec fn lists_to_merge(nodes: Map<Id, Node>, parents: List<Id>) -> [List<Id>] {
+  parents.map(parent => order_in(nodes, parent)) + [parents]
+}
+
+spec fn order_in(nodes: Map<Id, Node>, id: Id) -> List<Id> { nodes.get(id)?.order else [] }
+
+spec fn is_linked(nodes: Map<Id, Node>, children: Map<Id, Set<Id>>) -> Bool {
+  (every id: Id { children.has(id) == nodes.has(id) }) and every parent: Id {
+    every child: Id {
+      is_child(children, parent, child) == (nodes.has(child) and nodes[child].parents.has(parent))
+    }
+  }
+}
+
+spec fn is_child(children: Map<Id, Set<Id>>, parent: Id, child: Id) -> Bool {
+  children.has(parent) and children[parent].has(child)
 }

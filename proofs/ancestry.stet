@@ -1,0 +1,255 @@
+// The terms and lemmas that edits to an Ancestry are proved with.
+part of ancestry
+
+spec fn planned_order(nodes: Map<Id, Node>, orders: Map<Id, List<Id>>, table: Id) -> List<Id> {
+  orders.get(table) else order_in(nodes, table)
+}
+
+spec fn planned_parents(
+  nodes: Map<Id, Node>,
+  table: Id,
+  id: Id,
+  new_parents: List<Id>,
+) -> List<Id> {
+  if table == id { new_parents } else { nodes.get(table)?.parents else [] }
+}
+
+spec fn planned_lists(
+  nodes: Map<Id, Node>,
+  orders: Map<Id, List<Id>>,
+  parents: List<Id>,
+) -> [List<Id>] {
+  parents.map(parent => planned_order(nodes, orders, parent)) + [parents]
+}
+
+// The table would have the right order, if `id` had the new parents and `orders` were applied.
+spec fn is_settled(
+  nodes: Map<Id, Node>,
+  orders: Map<Id, List<Id>>,
+  id: Id,
+  new_parents: List<Id>,
+  table: Id,
+) -> Bool {
+  lists = planned_lists(nodes, orders, planned_parents(nodes, table, id, new_parents))
+  is_linearization(table, lists, planned_order(nodes, orders, table))
+}
+
+spec fn is_plan(
+  nodes: Map<Id, Node>,
+  orders: Map<Id, List<Id>>,
+  id: Id,
+  new_parents: List<Id>,
+) -> Bool {
+  (every table, _ in orders { nodes.has(table) }) and every table, _ in nodes {
+    (every parent in planned_parents(nodes, table, id, new_parents) { nodes.has(parent) })
+      and is_settled(nodes, orders, id, new_parents, table)
+  }
+}
+
+spec fn is_planned_up_to(
+  nodes: Map<Id, Node>,
+  orders: Map<Id, List<Id>>,
+  id: Id,
+  new_parents: List<Id>,
+  affected: [Id],
+  at: Int,
+) -> Bool {
+  0 <= at <= affected.size
+    and (every table, _ in orders { nodes.has(table) })
+    and every table, _ in nodes {
+      affected[at..].has(table) or is_settled(nodes, orders, id, new_parents, table)
+    }
+}
+
+spec fn is_family(nodes: Map<Id, Node>, id: Id, family: [Id]) -> Bool {
+  family.has(id)
+    and (every table in family { nodes.has(table) and nodes[table].order.has(id) })
+    and (every table, node in nodes {
+      every parent in node.parents {
+        if family.has(parent) { family.has(table) }
+      }
+    })
+    and has_parents_first(nodes, family)
+}
+
+spec fn has_parents_first(nodes: Map<Id, Node>, tables: [Id]) -> Bool {
+  every j in 0..tables.size {
+    every i in 0..=j {
+      nodes.has(tables[i]) and not nodes[tables[i]].parents.has(tables[j])
+    }
+  }
+}
+
+proof fn follows_parents(nodes: Map<Id, Node>, id: Id) {
+  require is_ordered(nodes), nodes.has(id)
+
+  spec order = nodes[id].order
+  claim order.size > 0 and order[0] == id
+  claim every parent in nodes[id].parents {
+    nodes.has(parent)
+      and nodes[parent].order.size < order.size
+      and every table in nodes[parent].order { order.has(table) }
+  }
+
+  lists = lists_to_merge(nodes, nodes[id].parents)
+  prove is_linearization(id, lists, order)
+  prove every at, parent in nodes[id].parents { lists[at] == nodes[parent].order }
+}
+
+proof fn sorting_puts_parents_first(nodes: Map<Id, Node>, tables: [Id]) {
+  require is_ordered(nodes), every table in tables { nodes.has(table) }
+  require every j in 0..tables.size {
+    every i in 0..j { nodes[tables[i]].order.size <= nodes[tables[j]].order.size }
+  }
+
+  claim has_parents_first(nodes, tables)
+
+  prove every table in tables {
+    every parent in nodes[table].parents { order_in(nodes, parent).size < nodes[table].order.size }
+  } by {
+    follows_parents(nodes, table)
+  }
+}
+
+proof fn same_lists(before: Map<Id, Node>, after: Map<Id, Node>, parents: List<Id>) {
+  require every parent in parents { order_in(before, parent) == order_in(after, parent) }
+  claim identical(lists_to_merge(before, parents), lists_to_merge(after, parents))
+
+  map_same(parents, parent => order_in(before, parent), parent => order_in(after, parent))
+}
+
+proof fn same_planned_lists(
+  before: Map<Id, Node>,
+  orders: Map<Id, List<Id>>,
+  after: Map<Id, Node>,
+  parents: List<Id>,
+) {
+  require every parent in parents {
+    planned_order(before, orders, parent) == order_in(after, parent)
+  }
+
+  claim identical(planned_lists(before, orders, parents), lists_to_merge(after, parents))
+
+  map_same(
+    parents,
+    parent => planned_order(before, orders, parent),
+    parent => order_in(after, parent),
+  )
+}
+
+proof fn adding_keeps_order(before: Map<Id, Node>, after: Map<Id, Node>, id: Id) {
+  require is_ordered(before), not before.has(id), after.has(id)
+  require every other: Id {
+    other == id or identical(after.get(other), before.get(other))
+  }
+
+  require every parent in after[id].parents { before.has(parent) }
+  require is_linearization(id, planned_lists(before, Map(), after[id].parents), after[id].order)
+  claim is_ordered(after)
+
+  same_planned_lists(before, Map(), after, after[id].parents)
+  prove every _, node in before {
+    identical(lists_to_merge(before, node.parents), lists_to_merge(after, node.parents))
+  } by {
+    same_lists(before, after, node.parents)
+  }
+}
+
+proof fn removing_keeps_order(before: Map<Id, Node>, after: Map<Id, Node>, id: Id) {
+  require is_ordered(before), not after.has(id)
+  require every other: Id {
+    other == id or identical(after.get(other), before.get(other))
+  }
+
+  require every _, node in before { not node.parents.has(id) }
+  claim is_ordered(after)
+
+  prove every _, node in before {
+    identical(lists_to_merge(before, node.parents), lists_to_merge(after, node.parents))
+  } by {
+    same_lists(before, after, node.parents)
+  }
+}
+
+proof fn applying_keeps_order(
+  before: Map<Id, Node>,
+  after: Map<Id, Node>,
+  orders: Map<Id, List<Id>>,
+  id: Id,
+  new_parents: List<Id>,
+) {
+  require is_plan(before, orders, id, new_parents)
+  require every table: Id { after.has(table) == before.has(table) }
+  require every table, node in after {
+    node.parents == planned_parents(before, table, id, new_parents)
+      and node.order == planned_order(before, orders, table)
+  }
+
+  claim is_ordered(after)
+
+  prove every table, node in after {
+    is_linearization(table, lists_to_merge(after, node.parents), node.order)
+  } by {
+    prove is_settled(before, orders, id, new_parents, table)
+    same_planned_lists(before, orders, after, node.parents)
+  }
+}
+
+proof fn plan_starts(
+  nodes: Map<Id, Node>,
+  orders: Map<Id, List<Id>>,
+  id: Id,
+  new_parents: List<Id>,
+  affected: [Id],
+) {
+  require is_ordered(nodes), orders.is_empty(), affected.has(id)
+  claim is_planned_up_to(nodes, orders, id, new_parents, affected, 0)
+
+  prove every table, node in nodes {
+    table == id or is_settled(nodes, orders, id, new_parents, table)
+  } by {
+    same_planned_lists(nodes, orders, nodes, node.parents)
+  }
+}
+
+proof fn plan_grows(
+  nodes: Map<Id, Node>,
+  before: Map<Id, List<Id>>,
+  after: Map<Id, List<Id>>,
+  id: Id,
+  new_parents: List<Id>,
+  affected: [Id],
+  at: Int,
+) {
+  require is_family(nodes, id, affected), every parent in new_parents { not affected.has(parent) }
+  require 0 <= at < affected.size, is_planned_up_to(nodes, before, id, new_parents, affected, at)
+
+  spec next = affected[at]
+
+  require after.has(next),
+    every other: Id {
+      other == next or identical(after.get(other), before.get(other))
+    }
+
+  require is_linearization(
+    next,
+    planned_lists(nodes, before, planned_parents(nodes, next, id, new_parents)),
+    after[next],
+  )
+
+  claim is_planned_up_to(nodes, after, id, new_parents, affected, at + 1)
+
+  prove every table, _ in nodes {
+    if not affected[at + 1..].has(table) { is_settled(nodes, after, id, new_parents, table) }
+  } by {
+    parents = planned_parents(nodes, table, id, new_parents)
+    prove not parents.has(next)
+    map_same(
+      parents,
+      parent => planned_order(nodes, before, parent),
+      parent => planned_order(nodes, after, parent),
+    )
+    prove identical(planned_lists(nodes, before, parents), planned_lists(nodes, after, parents))
+    prove table == next or not affected[at..].has(table)
+  }
+}
