@@ -385,3 +385,33 @@ spec fn is_linked(nodes: Map<Id, Node>, children: Map<Id, Set<Id>>) -> Bool {
 spec fn is_child(children: Map<Id, Set<Id>>, parent: Id, child: Id) -> Bool {
   children.has(parent) and children[parent].has(child)
 }
+
+// What users rely on, said without the merge. It holds for every table of every Ancestry.
+pub proof fn order_is_consistent(ancestry: Ancestry, id: Id) {
+  require ancestry.holds(id)
+
+  spec order = ancestry.order_of(id)
+  spec parents = ancestry.parents_of(id)
+
+  // The table comes before its parents, which keep their declared order.
+  claim order.first() == id and c3.has_no_repeats(order)
+  claim not parents.has(id) and c3.respects(order, parents)
+
+  // No parent's own order is reversed, and nothing but an ancestor gets in.
+  claim every parent in parents { c3.respects(order, ancestry.order_of(parent)) }
+  claim every table in order {
+    ancestry.holds(table)
+      and (table == id or any parent in parents { ancestry.order_of(parent).has(table) })
+  }
+
+  nodes = ancestry.nodes
+  lists = lists_to_merge(nodes, nodes[id].parents)
+  prove is_linearization(id, lists, order)
+  follows_parents(nodes, id)
+  comes_from_parents(nodes, id)
+  ancestors_are_shorter(nodes, id)
+  prove not order[1..].has(id)
+  prove every list in lists { c3.respects(order, list) } by { respects_after_first(order, list) }
+  prove lists[parents.size] == parents
+  prove every at, parent in parents { lists[at] == ancestry.order_of(parent) }
+}

@@ -253,3 +253,53 @@ proof fn plan_grows(
     prove table == next or not affected[at..].has(table)
   }
 }
+
+proof fn comes_from_parents(nodes: Map<Id, Node>, id: Id) {
+  require is_ordered(nodes), nodes.has(id)
+  claim every at in 1..nodes[id].order.size {
+    any parent in nodes[id].parents { order_in(nodes, parent).has(nodes[id].order[at]) }
+  }
+
+  order = nodes[id].order
+  lists = lists_to_merge(nodes, nodes[id].parents)
+  prove is_linearization(id, lists, order)
+  follows_parents(nodes, id)
+  prove every parent in nodes[id].parents { order_in(nodes, parent).has(parent) } by {
+    follows_parents(nodes, parent)
+  }
+
+  prove every at in 1..order.size {
+    order[1..][at - 1] == order[at] and c3.is_listed(lists, order[at])
+  }
+}
+
+// This is why no table is its own ancestor.
+proof fn ancestors_are_shorter(nodes: Map<Id, Node>, id: Id) {
+  require is_ordered(nodes), nodes.has(id)
+  claim every table in nodes[id].order {
+    nodes.has(table) and nodes[table].order.size <= nodes[id].order.size
+  }
+
+  claim every at in 1..nodes[id].order.size {
+    order_in(nodes, nodes[id].order[at]).size < nodes[id].order.size
+  }
+
+  decreases nodes[id].order.size
+
+  follows_parents(nodes, id)
+  comes_from_parents(nodes, id)
+  prove every parent in nodes[id].parents {
+    every table in nodes[parent].order {
+      nodes.has(table) and nodes[table].order.size < nodes[id].order.size
+    }
+  } by {
+    ancestors_are_shorter(nodes, parent)
+  }
+}
+
+proof fn respects_after_first(order: [Id], list: [Id]) {
+  require order.size > 0, not order[1..].has(order[0]), c3.respects(order[1..], list)
+  claim c3.respects(order, list)
+
+  prove every item in list { c3.rank(order, item) == c3.rank(order[1..], item) + 1 }
+}
