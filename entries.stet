@@ -16,6 +16,12 @@ pub fn Entries.defines(self, table: Id, key: read K) -> Bool { @get(table, key) 
 
 // Returns the first table in `order` that defines the key.
 pub fn Entries.first_owner(self, order: [Id], key: read K) -> Id? {
+  claim if result is some(owner) {
+    @is_first_owner(order, key, owner)
+  } else {
+    @has_no_owner(order, key)
+  }
+
   order[try order.find_where(table => @defines(table, key))]
 }
 
@@ -25,12 +31,40 @@ pub fn Entries.keys(self, table: Id) -> List<K> {
 
 // Returns the value that it replaced.
 pub fn Entries.put(edit self, table: Id, key: read K, take value: V) -> V? {
+  claim identical(result, (old self).get(table, key))
+    and identical(@get(table, key), some(old value))
+  claim @differs_only_at(old self, table, key)
+
   @tables.get_or_insert(table, Map()).put(key, value)
 }
 
 pub fn Entries.remove(edit self, table: Id, key: read K) -> V? {
+  claim identical(result, (old self).get(table, key)) and @get(table, key) is none
+  claim @differs_only_at(old self, table, key)
+
   edit entries = try @tables.get(table)
   entries.swap_remove(key)
 }
 
 pub fn Entries.remove_table(edit self, table: Id) { _ = @tables.swap_remove(table) }
+
+// The claims are written in terms of these definitions, which are never compiled.
+
+pub spec fn Entries.is_first_owner(self, order: [Id], key: K, owner: Id) -> Bool {
+  any at in 0..order.size {
+    order[at] == owner and @defines(owner, key) and every i in 0..at { not @defines(order[i], key) }
+  }
+}
+
+pub spec fn Entries.has_no_owner(self, order: [Id], key: K) -> Bool {
+  every table in order { not @defines(table, key) }
+}
+
+pub spec fn Entries.differs_only_at(self, before: Entries<K, V>, table: Id, key: K) -> Bool {
+  every other_table: Id {
+    every other_key: K {
+      (other_table == table and other_key == key)
+        or identical(@get(other_table, other_key), before.get(other_table, other_key))
+    }
+  }
+}

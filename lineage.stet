@@ -22,6 +22,14 @@ pub type Hierarchy<K: Key + Copy + Owned, V: Owned> {
   entries: Entries<K, V>,
   memo: Memo<K>,
 }
+  // No remembered lookup is out of date.
+  claim every table: Id {
+    every key: K {
+      if @memo.owner(table, key) is some(owner) {
+        @ancestry.holds(table) and @entries.is_first_owner(@ancestry.order_of(table), key, owner)
+      }
+    }
+  }
 
 // A value, and the table that defines it. Both are borrowed from the hierarchy.
 pub data Definition<V: Owned> { table: Str, value: read V }
@@ -40,6 +48,9 @@ pub fn Hierarchy.new() -> Hierarchy<K, V> {
 // Adds an empty table. Its parents have to exist, and an earlier one wins over a later one. It
 // fails with `:name_taken`, `:repeated_parent`, or `:clash` if they allow no consistent order.
 pub fn Hierarchy.add_table(edit self, table: Str, parents: [Str] = []) fails Problem {
+  claim if fails { identical(self, old self) }
+  claim if succeeds { @has_parents(table, parents) }
+
   _ = @ancestry.add(table, parents)
 }
 
@@ -47,6 +58,9 @@ pub fn Hierarchy.add_table(edit self, table: Str, parents: [Str] = []) fails Pro
 // `:repeated_parent`, `:cycle`, or `:clash` if any of those tables would be left without a
 // consistent order.
 pub fn Hierarchy.set_parents(edit self, table: Str, parents: [Str]) fails Problem {
+  claim if fails { identical(self, old self) }
+  claim if succeeds { @has_parents(table, parents) }
+
   @ancestry.set_parents(@ancestry.id(table), parents)
   @memo = Memo.new()
 }
@@ -58,6 +72,8 @@ pub fn Hierarchy.check_parents(self, table: Str, parents: [Str]) fails Problem {
 
 // Removes a table and its entries. It fails with `:has_children` while the table is a parent.
 pub fn Hierarchy.remove_table(edit self, table: Str) fails Problem {
+  claim if fails { identical(self, old self) }
+
   id = @ancestry.id(table)
   @ancestry.remove(id)
   @entries.remove_table(id)
@@ -82,6 +98,13 @@ pub fn Hierarchy.order(self, table: Str) -> List<Text> fails Problem {
 // Defines a key in the table itself. It returns the table's own earlier value, if it had one.
 pub fn Hierarchy.set(edit self, table: Str, key: read K, take value: V) -> ignorable V?
     fails Problem {
+  claim if fails { identical(self, old self) }
+  claim fails == not (old self).has_table(table)
+  claim if @ancestry.id_of(table) is some(id) {
+    identical(@entries.get(id, key), some(old value))
+      and @entries.differs_only_at(old @entries, id, key)
+  }
+
   replaced = @entries.put(@ancestry.id(table), key, value)
   if replaced is none { @memo.forget_key(key) }
   replaced
@@ -89,6 +112,12 @@ pub fn Hierarchy.set(edit self, table: Str, key: read K, take value: V) -> ignor
 
 // Removes the table's own definition of a key, and returns it. An inherited one then shows again.
 pub fn Hierarchy.unset(edit self, table: Str, key: read K) -> ignorable V? fails Problem {
+  claim if fails { identical(self, old self) }
+  claim fails == not (old self).has_table(table)
+  claim if @ancestry.id_of(table) is some(id) {
+    @entries.get(id, key) is none and @entries.differs_only_at(old @entries, id, key)
+  }
+
   removed = @entries.remove(@ancestry.id(table), key)
   if removed is not none { @memo.forget_key(key) }
   removed
@@ -97,6 +126,19 @@ pub fn Hierarchy.unset(edit self, table: Str, key: read K) -> ignorable V? fails
 // Returns a copy of the first value that a key has along the table's order. It remembers where that
 // was, so asking again takes constant time.
 pub fn Hierarchy.get<K, V: Owned + Copy>(edit self, table: Str, key: read K) -> V? fails Problem {
+  claim fails == not @has_table(table)
+  claim identical(@ancestry, old @ancestry) and identical(@entries, old @entries)
+  claim if succeeds {
+    (result is none) == @entries.has_no_owner(@order_of(table), key)
+  }
+
+  claim if succeeds and result is not none {
+    any owner in @order_of(table) {
+      @entries.is_first_owner(@order_of(table), key, owner)
+        and identical(result, @entries.get(owner, key))
+    }
+  }
+
   owner = try @locate(@ancestry.id(table), key)
   @entries.get(owner, key)
 }
@@ -105,6 +147,8 @@ pub fn Hierarchy.get<K, V: Owned + Copy>(edit self, table: Str, key: read K) -> 
 // a remembered lookup if there is one, but can't add one, since it only reads the hierarchy.
 pub fn Hierarchy.find(self, table: Str, key: read K) -> Definition<V>? fails Problem {
   from self
+  claim fails == not @has_table(table)
+  claim if succeeds { @is_first_definition(@order_of(table), key, result) }
 
   id = @ancestry.id(table)
   owner = @memo.owner(id, key) else try @entries.first_owner(@ancestry.order(id), key)
@@ -123,7 +167,16 @@ pub fn Hierarchy.remember(edit self, table: Str, key: read K) fails Problem {
 pub fn Hierarchy.find_next(self, table: Str, key: read K, after: Str) -> Definition<V>?
     fails Problem {
   from self
+  claim fails == not (@ancestry.id_of(after) is some(start) and @order_of(table).has(start))
+  claim if succeeds {
+    every at, start in @order_of(table) {
+      if @ancestry.id_of(after) == start {
+        @is_first_definition(@order_of(table)[at + 1..], key, result)
+      }
+    }
+  }
 
+  proof if @ancestry.id_of(table) is some(id) { ancestry.order_is_consistent(@ancestry, id) }
   order = @ancestry.order(@ancestry.id(table))
   at = order.find(@ancestry.id(after)) else fail :not_in_order(NotInOrder { table, after })
   @definition(try @entries.first_owner(order[at + 1..], key), key)
@@ -166,6 +219,15 @@ pub fn Hierarchy.forget_lookups(edit self) { @memo = Memo.new() }
 
 // Returns the table that a lookup finds the key in, and remembers it.
 fn Hierarchy.locate(edit self, table: Id, key: read K) -> Id? {
+  proved require @ancestry.holds(table)
+  spec order = (old @ancestry).order_of(table)
+  claim identical(@ancestry, old @ancestry) and identical(@entries, old @entries)
+  claim if result is some(owner) {
+    @entries.is_first_owner(order, key, owner)
+  } else {
+    @entries.has_no_owner(order, key)
+  }
+
   if @memo.owner(table, key) is some(owner) { return owner }
 
   // A miss isn't remembered, or asking for made-up keys could fill the memory.
@@ -178,4 +240,22 @@ fn Hierarchy.definition(self, owner: Id, key: read K) -> Definition<V>? {
   from self
 
   Definition { table: @ancestry.name(owner), value: try @entries.get(owner, key) }
+}
+
+// The claims above are written in terms of these definitions, which are never compiled.
+
+spec fn Hierarchy.order_of(self, table: Str) -> [Id] {
+  if @ancestry.id_of(table) is some(id) { @ancestry.order_of(id) } else { [] }
+}
+
+spec fn Hierarchy.has_parents(self, table: Str, parents: [Str]) -> Bool {
+  @ancestry.id_of(table) is some(id) and @ancestry.are_named(@ancestry.parents_of(id), parents)
+}
+
+spec fn Hierarchy.is_first_definition(self, order: [Id], key: K, found: Definition<V>?) -> Bool {
+  definition = found else return @entries.has_no_owner(order, key)
+  @ancestry.id_of(definition.table) is some(owner)
+    and @entries.is_first_owner(order, key, owner)
+    and @entries.get(owner, key) is some(value)
+    and identical(value, definition.value)
 }
