@@ -178,12 +178,16 @@ fn descendants(nodes: Map<Id, Node>, children: Map<Id, Set<Id>>, id: Id) -> Set<
       every child in children[found.key_at(i)] { found.has(child) }
     }
 
+    invariant found.size <= nodes.size
+    decreases nodes.size - at
+
     table = found.key_at(at)
     prove every child in children[table] { nodes.has(child) and nodes[child].order.has(id) } by {
       follows_parents(nodes, child)
     }
 
     found.add_all(children[table])
+    proof subset_is_no_larger(found, nodes)
     at += 1
   }
 
@@ -199,6 +203,9 @@ fn Ancestry.heir_among(self, tables: [Id], ancestor: Id) -> Id? {
 fn Ancestry.path(self, start: Id, ancestor: Id) -> List<Id> {
   var path: List<Id> = [start], table = start
   while table != ancestor {
+    decreases @order_of(table).size
+
+    proof if @holds(table) { follows_parents(@nodes, table) }
     table = @heir_among(@parents(table), ancestor) else panic("an ancestor comes from a parent")
     path.push(table)
   }

@@ -32,6 +32,7 @@ pub fn merge(lists: [List<Int>]) -> List<Int> fails Deadlock {
     invariant every taken in merged { is_listed(lists, taken) }
     invariant every head in heads { head <= merged.size }
     invariant prefers_earlier_lists(lists, merged)
+    decreases items_left(lists, heads)
 
     prove not merged.has(item)
     prove every list in lists { keeps_order(merged + [item], list) } by {
@@ -41,7 +42,9 @@ pub fn merge(lists: [List<Int>]) -> List<Int> fails Deadlock {
     proof first_free_is_preferred(lists, heads, merged, item)
 
     merged.push(item)
+    spec before = heads
     advance(lists, edit heads, edit waiting, item)
+    proof fewer_items_left(lists, before, heads)
   }
 
   for at, list in lists {
@@ -126,16 +129,21 @@ fn advance(lists: [List<Int>], edit heads: List<Size>, edit waiting: Map<Int, In
 // When the merge is stuck, every head is in some list's tail, and so waits for that list's head.
 // Following those waits from any unfinished list has to come back to a list that it has passed.
 fn find_circle(lists: [List<Int>], heads: [Size], start: Size) -> List<Demand> {
+  proved require fits(lists, heads) and start < lists.size and heads[start] < lists[start].size
   claim is_circle(lists, result)
 
   var trail = List<Demand>(), second = lists[start][heads[start]]
   loop {
+    invariant every demand in trail { demand.second != second }
+    invariant is_head(lists, heads, second)
     invariant every demand in trail { is_made(lists, demand) }
     invariant every at in 1..trail.size { trail[at].second == trail[at - 1].first }
     invariant trail.is_empty() or trail[trail.size - 1].first == second
+    decreases heads_left(lists, heads, trail)
 
     list = blocker(lists, heads, second)
     first = lists[list][heads[list]]
+    proof fewer_heads_left(lists, heads, trail, Demand { list, first, second })
     trail.push(Demand { list, first, second })
     if trail.find_where(demand => demand.second == first) is some(at) {
       return trail[at..].reversed()

@@ -2,6 +2,9 @@
 
 pub module
 
+// No tangle of parents may make a call hang.
+must terminate
+
 import ./ancestry { Ancestry, Id }
 import ./entries { Entries }
 import ./memo { Memo }

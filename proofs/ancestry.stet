@@ -303,3 +303,10 @@ proof fn respects_after_first(order: [Id], list: [Id]) {
 
   prove every item in list { c3.rank(order, item) == c3.rank(order[1..], item) + 1 }
 }
+
+proof fn subset_is_no_larger(tables: Set<Id>, nodes: Map<Id, Node>) {
+  require every table in tables { nodes.has(table) }
+  claim tables.size <= nodes.size
+
+  pigeonhole(tables.keys(), table => table, nodes.keys())
+}

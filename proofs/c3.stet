@@ -98,3 +98,60 @@ proof fn ranks_rise(demands: [Demand], order: [Int], last: Int) {
 
   if last > 0 { ranks_rise(demands, order, last - 1) }
 }
+
+spec fn left_in(lists: [List<Int>], heads: [Size], at: Int) -> Int {
+  if 0 <= at < lists.size and at < heads.size { max(lists[at].size - heads[at], 0) } else { 0 }
+}
+
+spec fn items_left(lists: [List<Int>], heads: [Size]) -> Int {
+  claim result >= 0
+
+  range_list(0, lists.size).sum(at => left_in(lists, heads, at))
+}
+
+proof fn fewer_items_left(lists: [List<Int>], before: [Size], after: [Size]) {
+  require fits(lists, before), fits(lists, after)
+  require every at in 0..lists.size { after[at] >= before[at] }
+  require any at in 0..lists.size { after[at] > before[at] }
+  claim items_left(lists, after) < items_left(lists, before)
+
+  sum_less(lists.size, at => left_in(lists, after, at), at => left_in(lists, before, at))
+}
+
+spec fn is_head_of(lists: [List<Int>], heads: [Size], at: Int, item: Int) -> Bool {
+  0 <= at < lists.size and at < heads.size and lists[at].get(heads[at]) == item
+}
+
+spec fn is_head(lists: [List<Int>], heads: [Size], item: Int) -> Bool {
+  any at in 0..lists.size { is_head_of(lists, heads, at, item) }
+}
+
+// This is 1 if the trail hasn't passed the list's head yet.
+spec fn unpassed(lists: [List<Int>], heads: [Size], trail: [Demand], at: Int) -> Int {
+  if any demand in trail { is_head_of(lists, heads, at, demand.second) } { 0 } else { 1 }
+}
+
+spec fn heads_left(lists: [List<Int>], heads: [Size], trail: [Demand]) -> Int {
+  claim result >= 0
+
+  range_list(0, lists.size).sum(at => unpassed(lists, heads, trail, at))
+}
+
+proof fn fewer_heads_left(lists: [List<Int>], heads: [Size], trail: [Demand], next: Demand) {
+  require is_head(lists, heads, next.second), every demand in trail { demand.second != next.second }
+  claim heads_left(lists, heads, trail + [next]) < heads_left(lists, heads, trail)
+
+  prove (trail + [next])[trail.size] == next
+
+  sum_less(
+    lists.size,
+    at => unpassed(lists, heads, trail + [next], at),
+    at => unpassed(lists, heads, trail, at),
+  )
+}
+
+proof fn sum_less(count: Int, f: fn(Int) -> Int, g: fn(Int) -> Int) {
+  require every at in 0..count { f(at) <= g(at) }
+  require any at in 0..count { f(at) < g(at) }
+  claim range_list(0, count).sum(f) < range_list(0, count).sum(g)
+}
