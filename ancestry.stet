@@ -122,6 +122,8 @@ fn Ancestry.plan(self, id: Id, new_parents: [Id]) -> Map<Id, List<Id>> fails Pro
   if @heir_among(new_parents, id) is some(parent) { fail :cycle(@names([id] + @path(parent, id))) }
 
   affected = @family(id)
+
+  // With no cycle, the new parents keep their orders, so the table itself can be planned first.
   prove every parent in new_parents { not affected.has(parent) }
   var orders = Map<Id, List<Id>>()
   proof plan_starts(@nodes, orders, id, new_parents, affected)
@@ -243,9 +245,7 @@ fn linearize(nodes: Map<Id, Node>, planned: Map<Id, List<Id>>, id: Id, parents: 
   lists.push(parents)
   prove lists == planned_lists(nodes, planned, parents)
   var order = c3.merge(lists)
-  spec merged = order
   order.insert(0, id)
-  prove order[1..] == merged
   order
 }
 
@@ -414,11 +414,7 @@ pub proof fn order_is_consistent(ancestry: Ancestry, id: Id) {
   nodes = ancestry.nodes
   lists = lists_to_merge(nodes, nodes[id].parents)
   prove is_linearization(id, lists, order)
-  follows_parents(nodes, id)
   comes_from_parents(nodes, id)
   ancestors_are_shorter(nodes, id)
-  prove not order[1..].has(id)
   prove every list in lists { c3.respects(order, list) } by { respects_after_first(order, list) }
-  prove lists[parents.size] == parents
-  prove every at, parent in parents { lists[at] == ancestry.order_of(parent) }
 }

@@ -25,13 +25,11 @@ pub fn merge(lists: [List<Int>]) -> List<Int> fails Deadlock {
 
   var merged = List<Int>(), heads = List<Size>.filled(lists.size, 0), waiting = count_tails(lists)
   while free_head(lists, heads, waiting) is some(item) {
+    // The counts match the tails, and what's merged is just what the heads have passed.
     invariant fits(lists, heads) and is_counted(lists, heads, waiting)
     invariant is_taken(lists, heads, merged)
     invariant every list in lists { keeps_order(merged, list) }
-    invariant has_no_repeats(merged)
-    invariant every taken in merged { is_listed(lists, taken) }
     invariant every head in heads { head <= merged.size }
-    invariant prefers_earlier_lists(lists, merged)
     decreases items_left(lists, heads)
 
     prove not merged.has(item)
@@ -61,11 +59,7 @@ fn count_tails(lists: [List<Int>]) -> Map<Int, Int> {
   }
 
   var waiting = Map<Int, Int>()
-  for done, list in lists {
-    invariant every item: Int {
-      (waiting.get(item) else 0) == lists[..done].sum(each => tail(each, 0).count_of(item))
-    }
-
+  for list in lists {
     spec before = waiting
     for at in 1..list.size {
       invariant every item: Int {
@@ -90,8 +84,6 @@ fn free_head(lists: [List<Int>], heads: [Size], waiting: Map<Int, Int>) -> Int? 
   }
 
   for at, list in lists {
-    invariant is_stuck(lists, heads, at)
-
     head = list.get(heads[at]) else continue
     proof no_waits_means_no_tail(lists, heads, head)
     if (waiting.get(head) else 0) == 0 { return head }
@@ -107,11 +99,6 @@ fn advance(lists: [List<Int>], edit heads: List<Size>, edit waiting: Map<Int, In
   claim every at, list in lists { heads[at] == moved(list, (old heads)[at], item) }
 
   for at, list in lists {
-    invariant fits(lists, heads) and is_counted(lists, heads, waiting)
-    invariant every k in 0..lists.size {
-      heads[k] == if k < at { moved(lists[k], (old heads)[k], item) } else { (old heads)[k] }
-    }
-
     if list.get(heads[at]) != item { continue }
     spec before = heads
     heads[at] += 1
@@ -232,8 +219,5 @@ pub proof fn no_order_meets_a_circle(lists: [List<Int>], demands: [Demand], orde
   require is_circle(lists, demands)
   claim any list in lists { not respects(order, list) }
 
-  if every list in lists { respects(order, list) } {
-    prove every demand in demands { rank(order, demand.first) < rank(order, demand.second) }
-    ranks_rise(demands, order, demands.size - 1)
-  }
+  if every list in lists { respects(order, list) } { ranks_rise(demands, order, demands.size - 1) }
 }

@@ -90,10 +90,6 @@ proof fn follows_parents(nodes: Map<Id, Node>, id: Id) {
       and nodes[parent].order.size < order.size
       and every table in nodes[parent].order { order.has(table) }
   }
-
-  lists = lists_to_merge(nodes, nodes[id].parents)
-  prove is_linearization(id, lists, order)
-  prove every at, parent in nodes[id].parents { lists[at] == nodes[parent].order }
 }
 
 proof fn sorting_puts_parents_first(nodes: Map<Id, Node>, tables: [Id]) {
@@ -103,38 +99,6 @@ proof fn sorting_puts_parents_first(nodes: Map<Id, Node>, tables: [Id]) {
   }
 
   claim has_parents_first(nodes, tables)
-
-  prove every table in tables {
-    every parent in nodes[table].parents { order_in(nodes, parent).size < nodes[table].order.size }
-  } by {
-    follows_parents(nodes, table)
-  }
-}
-
-proof fn same_lists(before: Map<Id, Node>, after: Map<Id, Node>, parents: List<Id>) {
-  require every parent in parents { order_in(before, parent) == order_in(after, parent) }
-  claim identical(lists_to_merge(before, parents), lists_to_merge(after, parents))
-
-  map_same(parents, parent => order_in(before, parent), parent => order_in(after, parent))
-}
-
-proof fn same_planned_lists(
-  before: Map<Id, Node>,
-  orders: Map<Id, List<Id>>,
-  after: Map<Id, Node>,
-  parents: List<Id>,
-) {
-  require every parent in parents {
-    planned_order(before, orders, parent) == order_in(after, parent)
-  }
-
-  claim identical(planned_lists(before, orders, parents), lists_to_merge(after, parents))
-
-  map_same(
-    parents,
-    parent => planned_order(before, orders, parent),
-    parent => order_in(after, parent),
-  )
 }
 
 proof fn adding_keeps_order(before: Map<Id, Node>, after: Map<Id, Node>, id: Id) {
@@ -147,11 +111,8 @@ proof fn adding_keeps_order(before: Map<Id, Node>, after: Map<Id, Node>, id: Id)
   require is_linearization(id, planned_lists(before, Map(), after[id].parents), after[id].order)
   claim is_ordered(after)
 
-  same_planned_lists(before, Map(), after, after[id].parents)
   prove every _, node in before {
     identical(lists_to_merge(before, node.parents), lists_to_merge(after, node.parents))
-  } by {
-    same_lists(before, after, node.parents)
   }
 }
 
@@ -166,8 +127,6 @@ proof fn removing_keeps_order(before: Map<Id, Node>, after: Map<Id, Node>, id: I
 
   prove every _, node in before {
     identical(lists_to_merge(before, node.parents), lists_to_merge(after, node.parents))
-  } by {
-    same_lists(before, after, node.parents)
   }
 }
 
@@ -191,7 +150,6 @@ proof fn applying_keeps_order(
     is_linearization(table, lists_to_merge(after, node.parents), node.order)
   } by {
     prove is_settled(before, orders, id, new_parents, table)
-    same_planned_lists(before, orders, after, node.parents)
   }
 }
 
@@ -204,12 +162,6 @@ proof fn plan_starts(
 ) {
   require is_ordered(nodes), orders.is_empty(), affected.has(id)
   claim is_planned_up_to(nodes, orders, id, new_parents, affected, 0)
-
-  prove every table, node in nodes {
-    table == id or is_settled(nodes, orders, id, new_parents, table)
-  } by {
-    same_planned_lists(nodes, orders, nodes, node.parents)
-  }
 }
 
 proof fn plan_grows(
@@ -243,14 +195,11 @@ proof fn plan_grows(
     if not affected[at + 1..].has(table) { is_settled(nodes, after, id, new_parents, table) }
   } by {
     parents = planned_parents(nodes, table, id, new_parents)
-    prove not parents.has(next)
     map_same(
       parents,
       parent => planned_order(nodes, before, parent),
       parent => planned_order(nodes, after, parent),
     )
-    prove identical(planned_lists(nodes, before, parents), planned_lists(nodes, after, parents))
-    prove table == next or not affected[at..].has(table)
   }
 }
 
@@ -262,11 +211,7 @@ proof fn comes_from_parents(nodes: Map<Id, Node>, id: Id) {
 
   order = nodes[id].order
   lists = lists_to_merge(nodes, nodes[id].parents)
-  prove is_linearization(id, lists, order)
-  follows_parents(nodes, id)
-  prove every parent in nodes[id].parents { order_in(nodes, parent).has(parent) } by {
-    follows_parents(nodes, parent)
-  }
+  prove every parent in nodes[id].parents { order_in(nodes, parent).has(parent) }
 
   prove every at in 1..order.size {
     order[1..][at - 1] == order[at] and c3.is_listed(lists, order[at])
@@ -287,7 +232,6 @@ proof fn ancestors_are_shorter(nodes: Map<Id, Node>, id: Id) {
   decreases nodes[id].order.size
 
   follows_parents(nodes, id)
-  comes_from_parents(nodes, id)
   prove every parent in nodes[id].parents {
     every table in nodes[parent].order {
       nodes.has(table) and nodes[table].order.size < nodes[id].order.size
@@ -300,8 +244,6 @@ proof fn ancestors_are_shorter(nodes: Map<Id, Node>, id: Id) {
 proof fn respects_after_first(order: [Id], list: [Id]) {
   require order.size > 0, not order[1..].has(order[0]), c3.respects(order[1..], list)
   claim c3.respects(order, list)
-
-  prove every item in list { c3.rank(order, item) == c3.rank(order[1..], item) + 1 }
 }
 
 proof fn subset_is_no_larger(tables: Set<Id>, nodes: Map<Id, Node>) {

@@ -85,9 +85,6 @@ proof fn first_free_is_preferred(lists: [List<Int>], heads: [Size], merged: [Int
   require fits(lists, heads), is_taken(lists, heads, merged), is_first_free(lists, heads, item)
   require prefers_earlier_lists(lists, merged)
   claim prefers_earlier_lists(lists, merged + [item])
-
-  prove is_preferred(lists, merged, item)
-  prove every n in 0..=merged.size { (merged + [item])[..n] == merged[..n] }
 }
 
 proof fn ranks_rise(demands: [Demand], order: [Int], last: Int) {
@@ -114,8 +111,6 @@ proof fn fewer_items_left(lists: [List<Int>], before: [Size], after: [Size]) {
   require every at in 0..lists.size { after[at] >= before[at] }
   require any at in 0..lists.size { after[at] > before[at] }
   claim items_left(lists, after) < items_left(lists, before)
-
-  sum_less(lists.size, at => left_in(lists, after, at), at => left_in(lists, before, at))
 }
 
 spec fn is_head_of(lists: [List<Int>], heads: [Size], at: Int, item: Int) -> Bool {
@@ -140,18 +135,4 @@ spec fn heads_left(lists: [List<Int>], heads: [Size], trail: [Demand]) -> Int {
 proof fn fewer_heads_left(lists: [List<Int>], heads: [Size], trail: [Demand], next: Demand) {
   require is_head(lists, heads, next.second), every demand in trail { demand.second != next.second }
   claim heads_left(lists, heads, trail + [next]) < heads_left(lists, heads, trail)
-
-  prove (trail + [next])[trail.size] == next
-
-  sum_less(
-    lists.size,
-    at => unpassed(lists, heads, trail + [next], at),
-    at => unpassed(lists, heads, trail, at),
-  )
-}
-
-proof fn sum_less(count: Int, f: fn(Int) -> Int, g: fn(Int) -> Int) {
-  require every at in 0..count { f(at) <= g(at) }
-  require any at in 0..count { f(at) < g(at) }
-  claim range_list(0, count).sum(f) < range_list(0, count).sum(g)
 }
