@@ -326,3 +326,31 @@ test "find shares what's remembered, and follows edits too" {
   expect describe(tables.find("both", "size")) == "2 from right"
   expect tables.remember("bsae", "size") fails :unknown_table("bsae")
 }
+
+test "a long chain is reordered, and its cycle is found" {
+  var tables = build(["extra", "0"])
+  for n in 1..500 { tables.add_table("{n}", ["{n - 1}"]) }
+  tables.set("extra", "size", 1)
+  tables.set_parents("0", ["extra"])
+  expect tables.order("499").size == 501 and tables.get("499", "size") == 1
+  expect tables.set_parents("extra", ["499"]) fails :cycle(_)
+}
+
+// A walk that followed every path would take 2^60 steps.
+test "stacked diamonds are reordered once each" {
+  var tables = build(["extra", "a0", "b0"])
+  for n in 1..=60 {
+    for name in ["a{n}", "b{n}"] { tables.add_table(name, ["a{n - 1}", "b{n - 1}"]) }
+  }
+
+  tables.set_parents("a0", ["extra"])
+  expect tables.order("a60").last_items(4) == ["b1", "a0", "extra", "b0"]
+}
+
+test "many parents keep their declared order" {
+  var tables = build(["root"])
+  parents = List.filled_by(500, n => "{n * 7 % 500}")
+  for parent in parents.sorted() { tables.add_table(parent, ["root"]) }
+  tables.add_table("all", parents)
+  expect tables.order_text("all") == "all {parents.join(" ")} root"
+}
