@@ -249,12 +249,7 @@ fn linearize(nodes: Map<Id, Node>, planned: Map<Id, List<Id>>, id: Id, parents: 
   order
 }
 
-fn apply(
-  edit nodes: Map<Id, Node>,
-  id: Id,
-  take parents: List<Id>,
-  take orders: Map<Id, List<Id>>,
-) {
+fn apply(edit nodes: Map<Id, Node>, id: Id, take parents: List<Id>, orders: Map<Id, List<Id>>) {
   proved require nodes.has(id) and is_plan(nodes, orders, id, parents)
   claim is_ordered(nodes)
   claim every table: Id { nodes.has(table) == (old nodes).has(table) }
