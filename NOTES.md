@@ -15,3 +15,14 @@
    changes nothing.
 5. A refusal shows me demands that are really made, and that can't all be met.
 6. A remembered lookup never gives me an answer that a fresh one wouldn't.
+
+## Other rules
+- Any text is a table's name, even an empty one, and names are compared byte for byte.
+- Each edit is checked by itself. To swap two parents in several tables that share a descendant,
+  first drop one of the two from all but one of them.
+- If an edit would break several tables, the refusal names one, whose parents would all still have
+  orders. Its demands quote those orders as they would be after the edit.
+- An entry overrides an inherited one even if their values are equal.
+- Adding or removing a definition forgets every remembered lookup of that key. An accepted
+  `set_parents` or `remove_table` forgets them all. Replacing a value or adding a table forgets none.
+- Only lookups that find something are remembered, and `find_next` never is.
