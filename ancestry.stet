@@ -100,6 +100,9 @@ pub fn Ancestry.check_parents(self, id: Id, parent_names: [Str]) fails Problem {
 pub fn Ancestry.remove(edit self, id: Id) fails Problem {
   proved require @holds(id)
   claim if fails { identical(self, old self) }
+  claim if succeeds {
+    every other: Id { @holds(other) == (other != id and (old self).holds(other)) }
+  }
 
   if not @children[id].is_empty() { fail :has_children(@names(@children[id].keys()).sorted()) }
   prove every child, node in @nodes {

@@ -46,9 +46,15 @@ pub fn Entries.remove(edit self, table: Id, key: read K) -> V? {
   entries.swap_remove(key)
 }
 
-pub fn Entries.remove_table(edit self, table: Id) { _ = @tables.swap_remove(table) }
+pub fn Entries.remove_table(edit self, table: Id) {
+  claim not @has_storage(table)
+
+  _ = @tables.swap_remove(table)
+}
 
 // The claims are written in terms of these definitions, which are never compiled.
+
+pub spec fn Entries.has_storage(self, table: Id) -> Bool { @tables.has(table) }
 
 pub spec fn Entries.is_first_owner(self, order: [Id], key: K, owner: Id) -> Bool {
   any at in 0..order.size {

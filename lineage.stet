@@ -34,6 +34,11 @@ pub type Hierarchy<K: Key + Copy + Owned, V: Owned> {
     }
   }
 
+  // Nothing is kept for a table that has been removed.
+  claim every table: Id {
+    if @entries.has_storage(table) { @ancestry.holds(table) }
+  }
+
 // A value, and the table that defines it. Both are borrowed from the hierarchy.
 pub data Definition<V: Owned> { table: Str, value: read V }
 

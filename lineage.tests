@@ -269,6 +269,13 @@ test "a new table gets nothing from a removed one of the same name" {
   expect tables.order_text("both") == "both" and tables.keys("both") == []
 }
 
+test "a removed table's entries are freed" {
+  var tables = sized_diamond()
+  tables.unset("left", "size")  // An emptied table has storage to free too.
+  for table in ["both", "left", "right", "base"] { tables.remove_table(table) }
+  expect tables.entries == Tables.new().entries
+}
+
 test "a remembered lookup follows edits to entries" {
   var tables = diamond()
   expect tables.get("both", "size") is none
