@@ -47,13 +47,7 @@ pub fn Ancestry.add(edit self, name: Str, parent_names: [Str]) -> Id fails Probl
   claim if fails { identical(self, old self) }
   claim if succeeds { not (old self).holds(result) and @id_of(name) == result }
   claim if succeeds { @are_named(@parents_of(result), parent_names) }
-  claim if succeeds {
-    every other: Id {
-      if (old self).holds(other) {
-        @holds(other) and @order_of(other) == (old self).order_of(other)
-      }
-    }
-  }
+  claim if succeeds { @differs_only_at(old self, result, name) }
 
   if @has(name) { fail :name_taken(name) }
   id = @next_id
@@ -81,6 +75,9 @@ pub fn Ancestry.set_parents(edit self, id: Id, parent_names: [Str]) fails Proble
   }
 
   claim every name: Text { @id_of(name) == (old self).id_of(name) }
+  claim every other: Id {
+    (old self).order_of(other).has(id) or @order_of(other) == (old self).order_of(other)
+  }
 
   parents = @parent_ids(parent_names)
   orders = @plan(id, parents)
@@ -101,7 +98,7 @@ pub fn Ancestry.remove(edit self, id: Id) fails Problem {
   proved require @holds(id)
   claim if fails { identical(self, old self) }
   claim if succeeds {
-    every other: Id { @holds(other) == (other != id and (old self).holds(other)) }
+    not @holds(id) and @differs_only_at(old self, id, (old @nodes)[id].name)
   }
 
   if not @children[id].is_empty() { fail :has_children(@names(@children[id].keys()).sorted()) }
@@ -121,6 +118,9 @@ pub fn Ancestry.remove(edit self, id: Id) fails Problem {
 fn Ancestry.plan(self, id: Id, new_parents: [Id]) -> Map<Id, List<Id>> fails Problem {
   proved require @holds(id) and every parent in new_parents { @nodes.has(parent) }
   claim if succeeds { is_plan(@nodes, result, id, new_parents) }
+  claim if succeeds {
+    every table, _ in result { @order_of(table).has(id) }
+  }
 
   if @heir_among(new_parents, id) is some(parent) { fail :cycle(@names([id] + @path(parent, id))) }
 
@@ -132,6 +132,7 @@ fn Ancestry.plan(self, id: Id, new_parents: [Id]) -> Map<Id, List<Id>> fails Pro
   proof plan_starts(@nodes, orders, id, new_parents, affected)
   for at, table in affected {
     invariant is_planned_up_to(@nodes, orders, id, new_parents, affected, at)
+    invariant every each, _ in orders { @order_of(each).has(id) }
 
     parents = if table == id { new_parents } else { @parents(table) }
     order = linearize(@nodes, orders, table, parents) catch deadlock {
@@ -259,6 +260,7 @@ fn apply(edit nodes: Map<Id, Node>, id: Id, take parents: List<Id>, orders: Map<
   claim every table, node in nodes {
     node.name == (old nodes)[table].name
       and node.parents == planned_parents(old nodes, table, id, old parents)
+      and node.order == planned_order(old nodes, orders, table)
   }
 
   nodes[id].parents = parents
@@ -353,6 +355,12 @@ pub spec fn Ancestry.parents_of(self, id: Id) -> [Id] { @nodes.get(id)?.parents 
 
 pub spec fn Ancestry.are_named(self, ids: [Id], names: [Str]) -> Bool {
   ids.size == names.size and every at, name in names { @id_of(name) == ids[at] }
+}
+
+pub spec fn Ancestry.differs_only_at(self, before: Ancestry, id: Id, name: Str) -> Bool {
+  (every other: Id {
+    other == id or identical(@nodes.get(other), before.nodes.get(other))
+  }) and every other: Text { other == name or @id_of(other) == before.id_of(other) }
 }
 
 // Every table's order is the C3 linearization of its parents as they are now.

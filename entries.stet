@@ -47,7 +47,7 @@ pub fn Entries.remove(edit self, table: Id, key: read K) -> V? {
 }
 
 pub fn Entries.remove_table(edit self, table: Id) {
-  claim not @has_storage(table)
+  claim not @has_storage(table) and @differs_only_in(old self, table)
 
   _ = @tables.swap_remove(table)
 }
@@ -71,6 +71,14 @@ pub spec fn Entries.differs_only_at(self, before: Entries<K, V>, table: Id, key:
     every other_key: K {
       (other_table == table and other_key == key)
         or identical(@get(other_table, other_key), before.get(other_table, other_key))
+    }
+  }
+}
+
+pub spec fn Entries.differs_only_in(self, before: Entries<K, V>, table: Id) -> Bool {
+  every other: Id {
+    every key: K {
+      other == table or identical(@get(other, key), before.get(other, key))
     }
   }
 }

@@ -58,6 +58,12 @@ pub fn Hierarchy.new() -> Hierarchy<K, V> {
 pub fn Hierarchy.add_table(edit self, table: Str, parents: [Str] = []) fails Problem {
   claim if fails { identical(self, old self) }
   claim if succeeds { @has_parents(table, parents) }
+  claim if succeeds {
+    @ancestry.id_of(table) is some(id) and not @entries.has_storage(id)
+  }
+
+  claim every other: Text { other == table or @keeps_table(old self, other) }
+  claim identical(@entries, old @entries) and identical(@memo, old @memo)
 
   _ = @ancestry.add(table, parents)
 }
@@ -68,6 +74,15 @@ pub fn Hierarchy.add_table(edit self, table: Str, parents: [Str] = []) fails Pro
 pub fn Hierarchy.set_parents(edit self, table: Str, parents: [Str]) fails Problem {
   claim if fails { identical(self, old self) }
   claim if succeeds { @has_parents(table, parents) }
+  claim identical(@entries, old @entries)
+  claim every other: Text { @ancestry.id_of(other) == (old @ancestry).id_of(other) }
+  claim every other: Text {
+    other == table or @parents_of(other) == (old self).parents_of(other)
+  }
+
+  claim every other: Text {
+    (old self).has_in_order(other, table) or @order_of(other) == (old self).order_of(other)
+  }
 
   @ancestry.set_parents(@ancestry.id(table), parents)
   @memo = Memo.new()
@@ -81,6 +96,9 @@ pub fn Hierarchy.check_parents(self, table: Str, parents: [Str]) fails Problem {
 // Removes a table and its entries. It fails with `:has_children` while the table is a parent.
 pub fn Hierarchy.remove_table(edit self, table: Str) fails Problem {
   claim if fails { identical(self, old self) }
+  claim if succeeds { @ancestry.id_of(table) is none }
+  claim every other: Text { other == table or @keeps_table(old self, other) }
+  claim if (old @ancestry).id_of(table) is some(id) { @entries.differs_only_in(old @entries, id) }
 
   id = @ancestry.id(table)
   @ancestry.remove(id)
@@ -108,8 +126,11 @@ pub fn Hierarchy.set(edit self, table: Str, key: read K, take value: V) -> ignor
     fails Problem {
   claim if fails { identical(self, old self) }
   claim fails == not (old self).has_table(table)
+  claim identical(@ancestry, old @ancestry)
   claim if @ancestry.id_of(table) is some(id) {
-    identical(@entries.get(id, key), some(old value))
+    succeeds
+      and identical(result, (old @entries).get(id, key))
+      and identical(@entries.get(id, key), some(old value))
       and @entries.differs_only_at(old @entries, id, key)
   }
 
@@ -122,8 +143,12 @@ pub fn Hierarchy.set(edit self, table: Str, key: read K, take value: V) -> ignor
 pub fn Hierarchy.unset(edit self, table: Str, key: read K) -> ignorable V? fails Problem {
   claim if fails { identical(self, old self) }
   claim fails == not (old self).has_table(table)
+  claim identical(@ancestry, old @ancestry)
   claim if @ancestry.id_of(table) is some(id) {
-    @entries.get(id, key) is none and @entries.differs_only_at(old @entries, id, key)
+    succeeds
+      and identical(result, (old @entries).get(id, key))
+      and @entries.get(id, key) is none
+      and @entries.differs_only_at(old @entries, id, key)
   }
 
   removed = @entries.remove(@ancestry.id(table), key)
@@ -166,6 +191,9 @@ pub fn Hierarchy.find(self, table: Str, key: read K) -> Definition<V>? fails Pro
 // Remembers a lookup as `get` does, to speed up `find` for values that are costly or impossible to
 // copy.
 pub fn Hierarchy.remember(edit self, table: Str, key: read K) fails Problem {
+  claim fails == not @has_table(table)
+  claim identical(@ancestry, old @ancestry) and identical(@entries, old @entries)
+
   _ = @locate(@ancestry.id(table), key)
 }
 
@@ -175,7 +203,7 @@ pub fn Hierarchy.remember(edit self, table: Str, key: read K) fails Problem {
 pub fn Hierarchy.find_next(self, table: Str, key: read K, after: Str) -> Definition<V>?
     fails Problem {
   from self
-  claim fails == not (@ancestry.id_of(after) is some(start) and @order_of(table).has(start))
+  claim fails == not @has_in_order(table, after)
   claim if succeeds {
     every at, start in @order_of(table) {
       if @ancestry.id_of(after) == start {
@@ -223,7 +251,11 @@ pub fn Hierarchy.keys(self, table: Str) -> List<K> fails Problem {
 pub fn Hierarchy.remembered_count(self) -> Int { @memo.size() }
 
 // Frees the memory that remembered lookups take. No answer changes.
-pub fn Hierarchy.forget_lookups(edit self) { @memo = Memo.new() }
+pub fn Hierarchy.forget_lookups(edit self) {
+  claim identical(@ancestry, old @ancestry) and identical(@entries, old @entries)
+
+  @memo = Memo.new()
+}
 
 // Returns the table that a lookup finds the key in, and remembers it.
 fn Hierarchy.locate(edit self, table: Id, key: read K) -> Id? {
@@ -254,6 +286,22 @@ fn Hierarchy.definition(self, owner: Id, key: read K) -> Definition<V>? {
 
 spec fn Hierarchy.order_of(self, table: Str) -> [Id] {
   if @ancestry.id_of(table) is some(id) { @ancestry.order_of(id) } else { [] }
+}
+
+spec fn Hierarchy.parents_of(self, table: Str) -> [Id] {
+  if @ancestry.id_of(table) is some(id) { @ancestry.parents_of(id) } else { [] }
+}
+
+// `other` is the table or one of its ancestors.
+spec fn Hierarchy.has_in_order(self, table: Str, other: Str) -> Bool {
+  @ancestry.id_of(other) is some(id) and @order_of(table).has(id)
+}
+
+// The name stands for the same table as before, or still for none, with the same parents and order.
+spec fn Hierarchy.keeps_table(self, before: Hierarchy<K, V>, table: Str) -> Bool {
+  @ancestry.id_of(table) == before.ancestry.id_of(table)
+    and @parents_of(table) == before.parents_of(table)
+    and @order_of(table) == before.order_of(table)
 }
 
 spec fn Hierarchy.has_parents(self, table: Str, parents: [Str]) -> Bool {
