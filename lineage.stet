@@ -74,6 +74,7 @@ pub fn Hierarchy.add_table(edit self, table: Str, parents: [Str] = []) fails Pro
 pub fn Hierarchy.set_parents(edit self, table: Str, parents: [Str]) fails Problem {
   claim if fails { identical(self, old self) }
   claim if succeeds { @has_parents(table, parents) }
+  claim if succeeds { @memo.is_empty() }
   claim identical(@entries, old @entries)
   claim every other: Text { @ancestry.id_of(other) == (old @ancestry).id_of(other) }
   claim every other: Text {
@@ -96,7 +97,7 @@ pub fn Hierarchy.check_parents(self, table: Str, parents: [Str]) fails Problem {
 // Removes a table and its entries. It fails with `:has_children` while the table is a parent.
 pub fn Hierarchy.remove_table(edit self, table: Str) fails Problem {
   claim if fails { identical(self, old self) }
-  claim if succeeds { @ancestry.id_of(table) is none }
+  claim if succeeds { @ancestry.id_of(table) is none and @memo.is_empty() }
   claim every other: Text { other == table or @keeps_table(old self, other) }
   claim if (old @ancestry).id_of(table) is some(id) { @entries.differs_only_in(old @entries, id) }
 
@@ -134,6 +135,12 @@ pub fn Hierarchy.set(edit self, table: Str, key: read K, take value: V) -> ignor
       and @entries.differs_only_at(old @entries, id, key)
   }
 
+  claim if succeeds and result is none {
+    @memo.has_forgotten(old @memo, key)
+  } else {
+    identical(@memo, old @memo)
+  }
+
   replaced = @entries.put(@ancestry.id(table), key, value)
   if replaced is none { @memo.forget_key(key) }
   replaced
@@ -151,6 +158,12 @@ pub fn Hierarchy.unset(edit self, table: Str, key: read K) -> ignorable V? fails
       and @entries.differs_only_at(old @entries, id, key)
   }
 
+  claim if succeeds and result is not none {
+    @memo.has_forgotten(old @memo, key)
+  } else {
+    identical(@memo, old @memo)
+  }
+
   removed = @entries.remove(@ancestry.id(table), key)
   if removed is not none { @memo.forget_key(key) }
   removed
@@ -159,6 +172,7 @@ pub fn Hierarchy.unset(edit self, table: Str, key: read K) -> ignorable V? fails
 // Returns a copy of the first value that a key has along the table's order. It remembers where that
 // was, so asking again takes constant time.
 pub fn Hierarchy.get<K, V: Owned + Copy>(edit self, table: Str, key: read K) -> V? fails Problem {
+  claim if fails { identical(self, old self) }
   claim fails == not @has_table(table)
   claim identical(@ancestry, old @ancestry) and identical(@entries, old @entries)
   claim if succeeds {
@@ -171,6 +185,8 @@ pub fn Hierarchy.get<K, V: Owned + Copy>(edit self, table: Str, key: read K) -> 
         and identical(result, @entries.get(owner, key))
     }
   }
+
+  claim if @ancestry.id_of(table) is some(id) { @has_looked_up(old @memo, id, key) }
 
   owner = try @locate(@ancestry.id(table), key)
   @entries.get(owner, key)
@@ -191,8 +207,10 @@ pub fn Hierarchy.find(self, table: Str, key: read K) -> Definition<V>? fails Pro
 // Remembers a lookup as `get` does, to speed up `find` for values that are costly or impossible to
 // copy.
 pub fn Hierarchy.remember(edit self, table: Str, key: read K) fails Problem {
+  claim if fails { identical(self, old self) }
   claim fails == not @has_table(table)
   claim identical(@ancestry, old @ancestry) and identical(@entries, old @entries)
+  claim if @ancestry.id_of(table) is some(id) { @has_looked_up(old @memo, id, key) }
 
   _ = @locate(@ancestry.id(table), key)
 }
@@ -252,6 +270,7 @@ pub fn Hierarchy.remembered_count(self) -> Int { @memo.size() }
 
 // Frees the memory that remembered lookups take. No answer changes.
 pub fn Hierarchy.forget_lookups(edit self) {
+  claim @memo.is_empty()
   claim identical(@ancestry, old @ancestry) and identical(@entries, old @entries)
 
   @memo = Memo.new()
@@ -267,6 +286,8 @@ fn Hierarchy.locate(edit self, table: Id, key: read K) -> Id? {
   } else {
     @entries.has_no_owner(order, key)
   }
+
+  claim @has_looked_up(old @memo, table, key)
 
   if @memo.owner(table, key) is some(owner) { return owner }
 
@@ -302,6 +323,16 @@ spec fn Hierarchy.keeps_table(self, before: Hierarchy<K, V>, table: Str) -> Bool
   @ancestry.id_of(table) == before.ancestry.id_of(table)
     and @parents_of(table) == before.parents_of(table)
     and @order_of(table) == before.order_of(table)
+}
+
+pub spec fn Hierarchy.remembers(self, table: Str, key: K) -> Bool {
+  @ancestry.id_of(table) is some(id) and @memo.owner(id, key) is not none
+}
+
+// The lookup is remembered just if it finds something, and the others are as they were.
+spec fn Hierarchy.has_looked_up(self, before: Memo<K>, table: Id, key: K) -> Bool {
+  (@memo.owner(table, key) is none) == @entries.has_no_owner(@ancestry.order_of(table), key)
+    and @memo.differs_only_at(before, table, key)
 }
 
 spec fn Hierarchy.has_parents(self, table: Str, parents: [Str]) -> Bool {

@@ -17,3 +17,25 @@ pub fn Memo.remember(edit self, table: Id, key: read K, owner: Id) {
 pub fn Memo.forget_key(edit self, key: read K) { @owners.swap_remove(key) }
 
 pub fn Memo.size(self) -> Int { @owners.map((_, tables) => tables.size).sum() }
+
+// The claims in lineage.stet are written in terms of these definitions, which are never compiled.
+
+pub spec fn Memo.is_empty(self) -> Bool { @owners.is_empty() }
+
+// Every lookup of the key has gone, and no other.
+pub spec fn Memo.has_forgotten(self, before: Memo<K>, key: K) -> Bool {
+  every table: Id {
+    every other: K {
+      @owner(table, other) == if other == key { none } else { before.owner(table, other) }
+    }
+  }
+}
+
+pub spec fn Memo.differs_only_at(self, before: Memo<K>, table: Id, key: K) -> Bool {
+  every other_table: Id {
+    every other_key: K {
+      (other_table == table and other_key == key)
+        or @owner(other_table, other_key) == before.owner(other_table, other_key)
+    }
+  }
+}
