@@ -1,6 +1,6 @@
 // The tables' names, parents and C3 orders. It knows nothing of their entries.
 
-part proofs/ancestry
+part refusals, proofs/ancestry, proofs/refusals
 
 import ./c3
 import ./problems { Clash, Demand, Problem }
@@ -45,15 +45,18 @@ pub fn Ancestry.order(self, id: Id) -> [Id] { @nodes[id].order }
 
 pub fn Ancestry.add(edit self, name: Str, parent_names: [Str]) -> Id fails Problem {
   claim if fails { identical(self, old self) }
+  claim if fails problem { (old self).stops_adding(problem, name, parent_names) }
+  claim if (old self).can_add(name, parent_names) { succeeds }
   claim if succeeds { not (old self).holds(result) and @id_of(name) == result }
   claim if succeeds { @are_named(@parents_of(result), parent_names) }
   claim if succeeds { @differs_only_at(old self, result, name) }
 
+  proof refusals_rule_out_adding(self, name, parent_names)
   if @has(name) { fail :name_taken(name) }
   id = @next_id
   parents = @parent_ids(parent_names)
   order = linearize(@nodes, Map(), id, parents) catch deadlock {
-    fail :clash(@explain(deadlock, name, parents))
+    fail :clash(@explain(deadlock, name, parents, proof_only(Map())))
   }
 
   spec before = @nodes
@@ -136,7 +139,7 @@ fn Ancestry.plan(self, id: Id, new_parents: [Id]) -> Map<Id, List<Id>> fails Pro
 
     parents = if table == id { new_parents } else { @parents(table) }
     order = linearize(@nodes, orders, table, parents) catch deadlock {
-      fail :clash(@explain(deadlock, @name(table), parents))
+      fail :clash(@explain(deadlock, @name(table), parents, proof_only(orders)))
     }
 
     spec before = orders
@@ -224,7 +227,8 @@ fn Ancestry.parent_ids(self, names: [Str]) -> List<Id> fails Problem {
     every parent in result { @nodes.has(parent) }
   }
 
-  claim if succeeds { @are_named(result, names) }
+  claim if succeeds { @are_named(result, names) and result == @ids_of(names) }
+  claim if fails problem { @is_bad_list(problem, names) }
 
   var seen = Set<Id>()
   for at, name in names {
@@ -243,6 +247,10 @@ fn linearize(nodes: Map<Id, Node>, planned: Map<Id, List<Id>>, id: Id, parents: 
   proved require every parent in parents { nodes.has(parent) }
   claim if succeeds {
     is_linearization(id, planned_lists(nodes, planned, parents), result)
+  }
+
+  claim if fails deadlock {
+    c3.is_circle(planned_lists(nodes, planned, parents), deadlock.demands)
   }
 
   var lists = parents.map(parent => planned.get(parent) else nodes[parent].order)
@@ -284,7 +292,16 @@ fn apply(edit nodes: Map<Id, Node>, id: Id, take parents: List<Id>, orders: Map<
 }
 
 // Puts names to a deadlock from `linearize`.
-fn Ancestry.explain(self, deadlock: c3.Deadlock, table: Str, parents: [Id]) -> Clash {
+fn Ancestry.explain(
+  self,
+  deadlock: c3.Deadlock,
+  table: Str,
+  parents: [Id],
+  planned: ProofOnly<Map<Id, List<Id>>>,
+) -> Clash {
+  proved require c3.is_circle(planned_lists(@nodes, planned, parents), deadlock.demands)
+  claim result.table == table and @is_circle(result, parents, planned)
+
   demands = deadlock.demands.map(demand => Demand {
     first: @name(demand.first),
     second: @name(demand.second),

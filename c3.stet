@@ -205,9 +205,11 @@ pub spec fn is_circle(lists: [List<Int>], demands: [Demand]) -> Bool {
 }
 
 spec fn is_made(lists: [List<Int>], demand: Demand) -> Bool {
-  demand.list < lists.size and any at, item in lists[demand.list] {
-    item == demand.first and tail(lists[demand.list], at).has(demand.second)
-  }
+  demand.list < lists.size and has_before(lists[demand.list], demand.first, demand.second)
+}
+
+pub spec fn has_before(list: [Int], first: Int, second: Int) -> Bool {
+  any at, item in list { item == first and tail(list, at).has(second) }
 }
 
 spec fn tail(list: [Int], head: Int) -> [Int] {

@@ -57,7 +57,12 @@ pub fn Hierarchy.new() -> Hierarchy<K, V> {
 // fails with `:name_taken`, `:repeated_parent`, or `:clash` if they allow no consistent order.
 pub fn Hierarchy.add_table(edit self, table: Str, parents: [Str] = []) fails Problem {
   claim if fails { identical(self, old self) }
-  claim if succeeds { @has_parents(table, parents) }
+  claim if (old @ancestry).can_add(table, parents) { succeeds }
+  claim if fails problem { (old @ancestry).stops_adding(problem, table, parents) }
+  claim if succeeds {
+    (old @ancestry).id_of(table) is none and @has_parents(table, parents)
+  }
+
   claim if succeeds {
     @ancestry.id_of(table) is some(id) and not @entries.has_storage(id)
   }
