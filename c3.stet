@@ -216,6 +216,18 @@ spec fn tail(list: [Int], head: Int) -> [Int] {
   if 0 <= head < list.size { list[head + 1..] } else { [] }
 }
 
+// The rules above leave no choice, so it's right to speak of "the" C3 order.
+pub proof fn merge_is_unique(lists: [List<Int>], one: [Int], other: [Int]) {
+  require is_merge(lists, one), prefers_earlier_lists(lists, one)
+  require is_merge(lists, other), prefers_earlier_lists(lists, other)
+  claim one == other
+
+  n = min(one.size, other.size)
+  merges_start_alike(lists, one, other, n)
+  if n < one.size { prove other.has(one[n]) }
+  if n < other.size { prove one.has(other[n]) }
+}
+
 // A deadlock is never a false alarm: whatever order one tries, it goes against some list.
 pub proof fn no_order_meets_a_circle(lists: [List<Int>], demands: [Demand], order: [Int]) {
   require is_circle(lists, demands)

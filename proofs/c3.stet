@@ -136,3 +136,38 @@ proof fn fewer_heads_left(lists: [List<Int>], heads: [Size], trail: [Demand], ne
   require is_head(lists, heads, next.second), every demand in trail { demand.second != next.second }
   claim heads_left(lists, heads, trail + [next]) < heads_left(lists, heads, trail)
 }
+
+proof fn next_is_ready(lists: [List<Int>], merged: [Int], n: Int) {
+  require is_merge(lists, merged), 0 <= n < merged.size
+  claim not merged[..n].has(merged[n]) and not has_to_wait(lists, merged[..n], merged[n])
+
+  prove rank(merged, merged[n]) == n
+  prove every list in lists {
+    every j in 0..list.size {
+      every i in 0..j {
+        if list[j] == merged[n] { merged[..n].has(list[i]) }
+      }
+    }
+  }
+}
+
+proof fn one_is_preferred(lists: [List<Int>], taken: [Int], one: Int, other: Int) {
+  require is_preferred(lists, taken, one), not taken.has(one), not has_to_wait(lists, taken, one)
+  require is_preferred(lists, taken, other), not taken.has(other)
+  require not has_to_wait(lists, taken, other)
+  claim one == other
+}
+
+proof fn merges_start_alike(lists: [List<Int>], one: [Int], other: [Int], n: Int) {
+  require is_merge(lists, one), prefers_earlier_lists(lists, one)
+  require is_merge(lists, other), prefers_earlier_lists(lists, other)
+  require 0 <= n <= min(one.size, other.size)
+  claim one[..n] == other[..n]
+
+  if n > 0 {
+    merges_start_alike(lists, one, other, n - 1)
+    next_is_ready(lists, one, n - 1)
+    next_is_ready(lists, other, n - 1)
+    one_is_preferred(lists, one[..n - 1], one[n - 1], other[n - 1])
+  }
+}
