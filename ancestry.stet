@@ -72,6 +72,8 @@ pub fn Ancestry.add(edit self, name: Str, parent_names: [Str]) -> Id fails Probl
 pub fn Ancestry.set_parents(edit self, id: Id, parent_names: [Str]) fails Problem {
   proved require @holds(id)
   claim if fails { identical(self, old self) }
+  claim succeeds == (old self).can_reparent(id, parent_names)
+  claim if fails problem { (old self).stops_reparenting(problem, id, parent_names) }
   claim if succeeds { @are_named(@parents_of(id), parent_names) }
   claim every other: Id {
     other == id or @parents_of(other) == (old self).parents_of(other)
@@ -82,6 +84,7 @@ pub fn Ancestry.set_parents(edit self, id: Id, parent_names: [Str]) fails Proble
     (old self).order_of(other).has(id) or @order_of(other) == (old self).order_of(other)
   }
 
+  proof refusals_rule_out_reparenting(self, id, parent_names)
   parents = @parent_ids(parent_names)
   orders = @plan(id, parents)
 
@@ -93,7 +96,10 @@ pub fn Ancestry.set_parents(edit self, id: Id, parent_names: [Str]) fails Proble
 
 pub fn Ancestry.check_parents(self, id: Id, parent_names: [Str]) fails Problem {
   proved require @holds(id)
+  claim succeeds == @can_reparent(id, parent_names)
+  claim if fails problem { @stops_reparenting(problem, id, parent_names) }
 
+  proof refusals_rule_out_reparenting(self, id, parent_names)
   _ = @plan(id, @parent_ids(parent_names))
 }
 
@@ -125,7 +131,13 @@ fn Ancestry.plan(self, id: Id, new_parents: [Id]) -> Map<Id, List<Id>> fails Pro
     every table, _ in result { @order_of(table).has(id) }
   }
 
-  if @heir_among(new_parents, id) is some(parent) { fail :cycle(@names([id] + @path(parent, id))) }
+  claim if fails problem { @stops_planning(problem, id, new_parents) }
+
+  if @heir_among(new_parents, id) is some(parent) {
+    cycle = @names([id] + @path(parent, id))
+    prove @is_cycle(cycle, id, new_parents)
+    fail :cycle(cycle)
+  }
 
   affected = @family(id)
 
@@ -139,7 +151,10 @@ fn Ancestry.plan(self, id: Id, new_parents: [Id]) -> Map<Id, List<Id>> fails Pro
 
     parents = if table == id { new_parents } else { @parents(table) }
     order = linearize(@nodes, orders, table, parents) catch deadlock {
-      fail :clash(@explain(deadlock, @name(table), parents, proof_only(orders)))
+      clash = @explain(deadlock, @name(table), parents, proof_only(orders))
+      proof plan_stops(self, orders, id, new_parents, affected, at)
+      prove @is_clash(clash, id, new_parents, orders, affected[at..])
+      fail :clash(clash)
     }
 
     spec before = orders
@@ -210,8 +225,18 @@ fn Ancestry.heir_among(self, tables: [Id], ancestor: Id) -> Id? {
 
 // Returns a chain from a table up to an ancestor, in which each table is a child of the next.
 fn Ancestry.path(self, start: Id, ancestor: Id) -> List<Id> {
+  claim result.first() == start and result.last() == ancestor
+  claim every at in 1..result.size {
+    result[at - 1] != ancestor and @parents_of(result[at - 1]).has(result[at])
+  }
+
   var path: List<Id> = [start], table = start
   while table != ancestor {
+    invariant path.first() == start and path.last() == table
+    invariant every at in 1..path.size {
+      path[at - 1] != ancestor and @parents_of(path[at - 1]).has(path[at])
+    }
+
     decreases @order_of(table).size
 
     proof if @holds(table) { follows_parents(@nodes, table) }

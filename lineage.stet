@@ -78,6 +78,8 @@ pub fn Hierarchy.add_table(edit self, table: Str, parents: [Str] = []) fails Pro
 // consistent order.
 pub fn Hierarchy.set_parents(edit self, table: Str, parents: [Str]) fails Problem {
   claim if fails { identical(self, old self) }
+  claim succeeds == (old self).can_reparent(table, parents)
+  claim if fails problem { (old self).stops_reparenting(problem, table, parents) }
   claim if succeeds { @has_parents(table, parents) }
   claim if succeeds { @memo.is_empty() }
   claim identical(@entries, old @entries)
@@ -96,6 +98,9 @@ pub fn Hierarchy.set_parents(edit self, table: Str, parents: [Str]) fails Proble
 
 // Fails just as `set_parents` would, but never makes the change.
 pub fn Hierarchy.check_parents(self, table: Str, parents: [Str]) fails Problem {
+  claim succeeds == @can_reparent(table, parents)
+  claim if fails problem { @stops_reparenting(problem, table, parents) }
+
   @ancestry.check_parents(@ancestry.id(table), parents)
 }
 
@@ -338,6 +343,15 @@ pub spec fn Hierarchy.remembers(self, table: Str, key: K) -> Bool {
 spec fn Hierarchy.has_looked_up(self, before: Memo<K>, table: Id, key: K) -> Bool {
   (@memo.owner(table, key) is none) == @entries.has_no_owner(@ancestry.order_of(table), key)
     and @memo.differs_only_at(before, table, key)
+}
+
+spec fn Hierarchy.can_reparent(self, table: Str, parents: [Str]) -> Bool {
+  @ancestry.id_of(table) is some(id) and @ancestry.can_reparent(id, parents)
+}
+
+spec fn Hierarchy.stops_reparenting(self, problem: Problem, table: Str, parents: [Str]) -> Bool {
+  id = @ancestry.id_of(table) else return problem is :unknown_table(name) and name == table
+  @ancestry.stops_reparenting(problem, id, parents)
 }
 
 spec fn Hierarchy.has_parents(self, table: Str, parents: [Str]) -> Bool {

@@ -18,6 +18,77 @@ pub spec fn Ancestry.stops_adding(self, problem: Problem, name: Str, parent_name
   }
 }
 
+// With these parents for `id`, there's a way to give every table its C3 order.
+pub spec fn Ancestry.can_reparent(self, id: Id, parent_names: [Str]) -> Bool {
+  @knows_all(parent_names)
+    and any orders: Map<Id, List<Id>> { is_plan(@nodes, orders, id, @ids_of(parent_names)) }
+}
+
+pub spec fn Ancestry.stops_reparenting(
+  self,
+  problem: Problem,
+  id: Id,
+  parent_names: [Str],
+) -> Bool {
+  @is_bad_list(problem, parent_names)
+    or (@knows_all(parent_names) and @stops_planning(problem, id, @ids_of(parent_names)))
+}
+
+spec fn Ancestry.stops_planning(self, problem: Problem, id: Id, new_parents: List<Id>) -> Bool {
+  match problem {
+    :cycle(path) => @is_cycle(path, id, new_parents)
+    :clash(clash) => any orders: Map<Id, List<Id>> {
+      any pending: List<Id> { @is_clash(clash, id, new_parents, orders, pending) }
+    }
+    else => false
+  }
+}
+
+// The path leads from `id` back to it, and each table would have the next as a parent.
+spec fn Ancestry.is_cycle(self, path: [Text], id: Id, new_parents: List<Id>) -> Bool {
+  path.size >= 2
+    and @id_of(path[0]) == id
+    and @id_of(path[path.size - 1]) == id
+    and every at in 1..path.size {
+      @id_of(path[at - 1]) is some(child)
+        and @id_of(path[at]) is some(parent)
+        and planned_parents(@nodes, child, id, new_parents).has(parent)
+    }
+}
+
+// All of the clashing table's ancestors would have orders, and its demands quote those.
+spec fn Ancestry.is_clash(
+  self,
+  clash: Clash,
+  id: Id,
+  new_parents: List<Id>,
+  orders: Map<Id, List<Id>>,
+  pending: [Id],
+) -> Bool {
+  table = @id_of(clash.table) else return false
+  parents = planned_parents(@nodes, table, id, new_parents)
+  is_partial_plan(@nodes, orders, id, new_parents, pending)
+    and (every parent in parents { not pending.has(parent) })
+    and @is_circle(clash, parents, orders)
+}
+
+// Each table that isn't pending has the C3 order that it would have, and so do its parents.
+spec fn is_partial_plan(
+  nodes: Map<Id, Node>,
+  orders: Map<Id, List<Id>>,
+  id: Id,
+  new_parents: List<Id>,
+  pending: [Id],
+) -> Bool {
+  every table, _ in nodes {
+    pending.has(table)
+      or (is_settled(nodes, orders, id, new_parents, table)
+        and every parent in planned_parents(nodes, table, id, new_parents) {
+          not pending.has(parent)
+        })
+  }
+}
+
 spec fn Ancestry.knows_all(self, names: [Str]) -> Bool {
   every name in names { @id_of(name) is not none }
 }

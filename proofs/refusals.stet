@@ -83,3 +83,175 @@ proof fn refusals_rule_out_adding(ancestry: Ancestry, name: Str, names: [Str]) {
     }
   }
 }
+
+proof fn parents_are_shorter(
+  nodes: Map<Id, Node>,
+  orders: Map<Id, List<Id>>,
+  id: Id,
+  new_parents: List<Id>,
+  table: Id,
+) {
+  require is_plan(nodes, orders, id, new_parents), nodes.has(table)
+  claim every parent in planned_parents(nodes, table, id, new_parents) {
+    nodes.has(parent)
+      and planned_order(nodes, orders, parent).size < planned_order(nodes, orders, table).size
+  }
+
+  prove is_settled(nodes, orders, id, new_parents, table)
+}
+
+// Orders get shorter along a path of parents, so it can't come back to its start.
+proof fn no_plan_has_a_cycle(
+  ancestry: Ancestry,
+  path: [Text],
+  id: Id,
+  new_parents: List<Id>,
+  orders: Map<Id, List<Id>>,
+  at: Int,
+) {
+  require ancestry.is_cycle(path, id, new_parents), 1 <= at < path.size
+  require is_plan(ancestry.nodes, orders, id, new_parents)
+  claim planned_order(ancestry.nodes, orders, ancestry.id_of(path[at]) else -1).size
+    < planned_order(ancestry.nodes, orders, id).size
+
+  if at > 1 {
+    no_plan_has_a_cycle(ancestry, path, id, new_parents, orders, at - 1)
+  }
+
+  parents_are_shorter(ancestry.nodes, orders, id, new_parents, ancestry.id_of(path[at - 1]) else -1)
+}
+
+proof fn linearization_is_unique(id: Id, lists: [List<Id>], one: [Id], other: [Id]) {
+  require is_linearization(id, lists, one), is_linearization(id, lists, other)
+  claim one == other
+
+  c3.merge_is_unique(lists, one[1..], other[1..])
+}
+
+// As far as a partial plan has got, any whole plan has the same orders.
+proof fn plans_agree(
+  nodes: Map<Id, Node>,
+  partial: Map<Id, List<Id>>,
+  whole: Map<Id, List<Id>>,
+  id: Id,
+  new_parents: List<Id>,
+  pending: [Id],
+  table: Id,
+) {
+  require is_partial_plan(nodes, partial, id, new_parents, pending)
+  require is_plan(nodes, whole, id, new_parents), nodes.has(table), not pending.has(table)
+  claim planned_order(nodes, partial, table) == planned_order(nodes, whole, table)
+  decreases planned_order(nodes, whole, table).size
+
+  parents = planned_parents(nodes, table, id, new_parents)
+  parents_are_shorter(nodes, whole, id, new_parents, table)
+  prove every parent in parents {
+    planned_order(nodes, partial, parent) == planned_order(nodes, whole, parent)
+  } by {
+    plans_agree(nodes, partial, whole, id, new_parents, pending, parent)
+  }
+
+  prove identical(planned_lists(nodes, partial, parents), planned_lists(nodes, whole, parents))
+  prove is_settled(nodes, partial, id, new_parents, table)
+  prove is_settled(nodes, whole, id, new_parents, table)
+  linearization_is_unique(
+    table,
+    planned_lists(nodes, whole, parents),
+    planned_order(nodes, partial, table),
+    planned_order(nodes, whole, table),
+  )
+}
+
+proof fn no_plan_has_a_clash(
+  ancestry: Ancestry,
+  clash: Clash,
+  id: Id,
+  new_parents: List<Id>,
+  partial: Map<Id, List<Id>>,
+  pending: [Id],
+  whole: Map<Id, List<Id>>,
+) {
+  require ancestry.is_clash(clash, id, new_parents, partial, pending)
+  claim not is_plan(ancestry.nodes, whole, id, new_parents)
+
+  nodes = ancestry.nodes
+  table = ancestry.id_of(clash.table) else -1
+  parents = planned_parents(nodes, table, id, new_parents)
+  if is_plan(nodes, whole, id, new_parents) {
+    prove every parent in parents {
+      planned_order(nodes, partial, parent) == planned_order(nodes, whole, parent)
+    } by {
+      plans_agree(nodes, partial, whole, id, new_parents, pending, parent)
+    }
+
+    prove identical(planned_lists(nodes, partial, parents), planned_lists(nodes, whole, parents))
+    prove is_settled(nodes, whole, id, new_parents, table)
+    order = planned_order(nodes, whole, table)
+    no_merge_meets_a_clash(ancestry, clash, parents, partial, order[1..])
+  }
+}
+
+proof fn refusal_rules_out_plan(
+  ancestry: Ancestry,
+  problem: Problem,
+  id: Id,
+  names: [Str],
+  whole: Map<Id, List<Id>>,
+) {
+  require ancestry.holds(id),
+    ancestry.knows_all(names),
+    ancestry.stops_reparenting(problem, id, names)
+  claim not is_plan(ancestry.nodes, whole, id, ancestry.ids_of(names))
+
+  parents = ancestry.ids_of(names)
+  if is_plan(ancestry.nodes, whole, id, parents) {
+    match problem {
+      :cycle(path) => no_plan_has_a_cycle(ancestry, path, id, parents, whole, path.size - 1)
+      :clash(clash) => prove every partial: Map<Id, List<Id>> {
+        every pending: List<Id> { not ancestry.is_clash(clash, id, parents, partial, pending) }
+      } by {
+        if ancestry.is_clash(clash, id, parents, partial, pending) {
+          no_plan_has_a_clash(ancestry, clash, id, parents, partial, pending, whole)
+        }
+      }
+      else => {
+        prove is_settled(ancestry.nodes, whole, id, parents, id)
+        order = planned_order(ancestry.nodes, whole, id)
+        no_merge_meets_a_bad_list(ancestry, problem, names, order[1..])
+      }
+    }
+  }
+}
+
+proof fn refusals_rule_out_reparenting(ancestry: Ancestry, id: Id, names: [Str]) {
+  require ancestry.holds(id)
+  claim every problem: Problem {
+    if ancestry.stops_reparenting(problem, id, names) { not ancestry.can_reparent(id, names) }
+  } by {
+    if ancestry.knows_all(names) {
+      prove every whole: Map<Id, List<Id>> {
+        not is_plan(ancestry.nodes, whole, id, ancestry.ids_of(names))
+      } by {
+        refusal_rules_out_plan(ancestry, problem, id, names, whole)
+      }
+    }
+  }
+}
+
+// When planning stops at a table, all that it inherits from has been planned.
+proof fn plan_stops(
+  ancestry: Ancestry,
+  orders: Map<Id, List<Id>>,
+  id: Id,
+  new_parents: List<Id>,
+  affected: [Id],
+  at: Int,
+) {
+  require is_family(ancestry.nodes, id, affected), 0 <= at < affected.size
+  require every parent in new_parents { not affected.has(parent) }
+  require is_planned_up_to(ancestry.nodes, orders, id, new_parents, affected, at)
+  claim is_partial_plan(ancestry.nodes, orders, id, new_parents, affected[at..])
+  claim every parent in planned_parents(ancestry.nodes, affected[at], id, new_parents) {
+    not affected[at..].has(parent)
+  }
+}
