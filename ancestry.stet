@@ -106,11 +106,13 @@ pub fn Ancestry.check_parents(self, id: Id, parent_names: [Str]) fails Problem {
 pub fn Ancestry.remove(edit self, id: Id) fails Problem {
   proved require @holds(id)
   claim if fails { identical(self, old self) }
+  claim succeeds == (old self).can_remove(id)
+  claim if fails problem { (old self).stops_removing(problem, id) }
   claim if succeeds {
     not @holds(id) and @differs_only_at(old self, id, (old @nodes)[id].name)
   }
 
-  if not @children[id].is_empty() { fail :has_children(@names(@children[id].keys()).sorted()) }
+  if not @children[id].is_empty() { fail :has_children(@child_names(id)) }
   prove every child, node in @nodes {
     not is_child(@children, id, child) and not node.parents.has(id)
   }
@@ -121,6 +123,23 @@ pub fn Ancestry.remove(edit self, id: Id) fails Problem {
   spec before = @nodes
   @nodes.swap_remove(id)
   proof removing_keeps_order(before, @nodes, id)
+}
+
+fn Ancestry.child_names(self, id: Id) -> List<Text> {
+  proved require @holds(id)
+  claim every name: Text {
+    result.has(name) == (@id_of(name) is some(child) and @parents_of(child).has(id))
+  }
+
+  children = @children[id].keys()
+  prove every child: Id { children.has(child) == is_child(@children, id, child) }
+  names = @names(children)
+  prove every child in children { names.has(@nodes[child].name) }
+  prove every name: Text {
+    names.has(name) == (@id_of(name) is some(child) and children.has(child))
+  }
+
+  names.sorted()
 }
 
 // Works out the orders that a table and its descendants would have if it had these parents.

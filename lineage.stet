@@ -107,6 +107,13 @@ pub fn Hierarchy.check_parents(self, table: Str, parents: [Str]) fails Problem {
 // Removes a table and its entries. It fails with `:has_children` while the table is a parent.
 pub fn Hierarchy.remove_table(edit self, table: Str) fails Problem {
   claim if fails { identical(self, old self) }
+  claim if (old @ancestry).id_of(table) is some(id) {
+    succeeds == (old @ancestry).can_remove(id)
+      and if fails problem { (old @ancestry).stops_removing(problem, id) }
+  } else {
+    fails :unknown_table(name) and name == table
+  }
+
   claim if succeeds { @ancestry.id_of(table) is none and @memo.is_empty() }
   claim every other: Text { other == table or @keeps_table(old self, other) }
   claim if (old @ancestry).id_of(table) is some(id) { @entries.differs_only_in(old @entries, id) }

@@ -34,6 +34,17 @@ pub spec fn Ancestry.stops_reparenting(
     or (@knows_all(parent_names) and @stops_planning(problem, id, @ids_of(parent_names)))
 }
 
+pub spec fn Ancestry.can_remove(self, id: Id) -> Bool {
+  every other: Id { not @parents_of(other).has(id) }
+}
+
+// The refusal lists all of the table's children, and nothing else.
+pub spec fn Ancestry.stops_removing(self, problem: Problem, id: Id) -> Bool {
+  problem is :has_children(names) and every name: Text {
+    names.has(name) == (@id_of(name) is some(child) and @parents_of(child).has(id))
+  }
+}
+
 spec fn Ancestry.stops_planning(self, problem: Problem, id: Id, new_parents: List<Id>) -> Bool {
   match problem {
     :cycle(path) => @is_cycle(path, id, new_parents)
