@@ -35,7 +35,11 @@ pub fn Ancestry.id(self, name: Str) -> Id fails Problem {
 
 pub fn Ancestry.name(self, id: Id) -> Str { @nodes[id].name }
 
-pub fn Ancestry.names(self, ids: [Id]) -> List<Text> { ids.map(id => @nodes[id].name) }
+pub fn Ancestry.names(self, ids: [Id]) -> List<Text> {
+  claim @are_names_of(result, ids)
+
+  ids.map(id => @nodes[id].name)
+}
 
 pub fn Ancestry.all_names(self) -> List<Text> { @ids.keys().sorted() }
 
@@ -416,6 +420,10 @@ pub spec fn Ancestry.parents_of(self, id: Id) -> [Id] { @nodes.get(id)?.parents 
 
 pub spec fn Ancestry.are_named(self, ids: [Id], names: [Str]) -> Bool {
   ids.size == names.size and every at, name in names { @id_of(name) == ids[at] }
+}
+
+pub spec fn Ancestry.are_names_of(self, names: [Text], ids: [Id]) -> Bool {
+  names.size == ids.size and every at, name in names { @id_of(name) == ids[at] }
 }
 
 pub spec fn Ancestry.differs_only_at(self, before: Ancestry, id: Id, name: Str) -> Bool {

@@ -26,6 +26,8 @@ pub fn Entries.first_owner(self, order: [Id], key: read K) -> Id? {
 }
 
 pub fn Entries.keys(self, table: Id) -> List<K> {
+  claim every key: K { result.has(key) == @defines(table, key) }
+
   if @tables.get(table) is some(entries) { entries.keys() } else { [] }
 }
 

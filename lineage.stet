@@ -124,18 +124,32 @@ pub fn Hierarchy.remove_table(edit self, table: Str) fails Problem {
   @memo = Memo.new()
 }
 
-pub fn Hierarchy.has_table(self, table: Str) -> Bool { @ancestry.has(table) }
+pub fn Hierarchy.has_table(self, table: Str) -> Bool {
+  claim result == (@ancestry.id_of(table) is not none)
+
+  @ancestry.has(table)
+}
 
 // Returns the names of all the tables, sorted.
-pub fn Hierarchy.tables(self) -> List<Text> { @ancestry.all_names() }
+pub fn Hierarchy.tables(self) -> List<Text> {
+  claim every name: Text { result.has(name) == @has_table(name) }
+
+  @ancestry.all_names()
+}
 
 // Returns a table's parents, as they were declared.
 pub fn Hierarchy.parents(self, table: Str) -> List<Text> fails Problem {
+  claim fails == not @has_table(table)
+  claim if succeeds { @ancestry.are_names_of(result, @parents_of(table)) }
+
   @ancestry.names(@ancestry.parents(@ancestry.id(table)))
 }
 
 // Returns the list that lookups follow: the table itself, and then its ancestors in C3 order.
 pub fn Hierarchy.order(self, table: Str) -> List<Text> fails Problem {
+  claim fails == not @has_table(table)
+  claim if succeeds { @ancestry.are_names_of(result, @order_of(table)) }
+
   @ancestry.names(@ancestry.order(@ancestry.id(table)))
 }
 
@@ -272,13 +286,31 @@ pub fn Hierarchy.overrides(self, table: Str) -> List<Override<K, V>> fails Probl
 
 // Returns the keys that the table defines itself, in no particular order.
 pub fn Hierarchy.own_keys(self, table: Str) -> List<K> fails Problem {
+  claim fails == not @has_table(table)
+  claim if succeeds and @ancestry.id_of(table) is some(id) {
+    every key: K { result.has(key) == @entries.defines(id, key) }
+  }
+
   @entries.keys(@ancestry.id(table))
 }
 
 // Returns each key that the table defines or inherits, once. Those of nearer tables come first.
 pub fn Hierarchy.keys(self, table: Str) -> List<K> fails Problem {
+  claim fails == not @has_table(table)
+  claim if succeeds {
+    every key: K {
+      result.has(key) == not @entries.has_no_owner(@order_of(table), key)
+    }
+  }
+
+  order = @ancestry.order(@ancestry.id(table))
   var keys = Set<K>()
-  for owner in @ancestry.order(@ancestry.id(table)) { keys.extend(@entries.keys(owner)) }
+  for at, owner in order {
+    invariant every key: K { keys.has(key) == not @entries.has_no_owner(order[..at], key) }
+
+    keys.extend(@entries.keys(owner))
+  }
+
   keys.into_list()
 }
 
