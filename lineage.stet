@@ -270,12 +270,30 @@ pub fn Hierarchy.find_next(self, table: Str, key: read K, after: Str) -> Definit
 // Returns the table's own entries that hide an inherited definition, in no particular order.
 pub fn Hierarchy.overrides(self, table: Str) -> List<Override<K, V>> fails Problem {
   from self
+  claim fails == not @has_table(table)
+  claim if succeeds and @ancestry.id_of(table) is some(id) {
+    every key: K {
+      @hides(id, key) == any entry in result { entry.key == key }
+    }
+  }
+
+  claim if succeeds and @ancestry.id_of(table) is some(id) {
+    every entry in result { @is_override(id, entry) }
+  }
 
   id = @ancestry.id(table)
   ancestors = @ancestry.order(id)[1..]
   var overrides = List<Override<K, V>>()
-  for key in @entries.keys(id) {
-    hidden = ancestors.filter_map(ancestor => @definition(ancestor, key))
+  keys = @entries.keys(id)
+  for at, key in keys {
+    invariant every entry in overrides { @hides(id, entry.key) and @is_override(id, entry) }
+    invariant every done in keys[..at] {
+      if @hides(id, done) {
+        any entry in overrides { entry.key == done }
+      }
+    }
+
+    hidden = @definitions(ancestors, key)
     if not hidden.is_empty() and @entries.get(id, key) is some(value) {
       overrides.push(Override { key, value, hidden })
     }
@@ -352,6 +370,15 @@ fn Hierarchy.definition(self, owner: Id, key: read K) -> Definition<V>? {
   Definition { table: @ancestry.name(owner), value: try @entries.get(owner, key) }
 }
 
+// Returns the key's definitions in these tables, in the same order.
+fn Hierarchy.definitions(self, tables: [Id], key: read K) -> List<Definition<V>> {
+  from self
+  claim @are_definitions(tables, key, result)
+  claim result.is_empty() == @entries.has_no_owner(tables, key)
+
+  tables.filter_map(table => @definition(table, key))
+}
+
 // The claims above are written in terms of these definitions, which are never compiled.
 
 spec fn Hierarchy.order_of(self, table: Str) -> [Id] {
@@ -403,4 +430,29 @@ spec fn Hierarchy.is_first_definition(self, order: [Id], key: K, found: Definiti
     and @entries.is_first_owner(order, key, owner)
     and @entries.get(owner, key) is some(value)
     and identical(value, definition.value)
+}
+
+// The table defines the key, and so does one of its ancestors.
+spec fn Hierarchy.hides(self, table: Id, key: K) -> Bool {
+  @entries.defines(table, key) and not @entries.has_no_owner(@ancestors_of(table), key)
+}
+
+spec fn Hierarchy.ancestors_of(self, table: Id) -> [Id] {
+  order = @ancestry.order_of(table)
+  order[min(1, order.size)..]
+}
+
+spec fn Hierarchy.is_override(self, table: Id, entry: Override<K, V>) -> Bool {
+  @entries.get(table, entry.key) is some(value)
+    and identical(value, entry.value)
+    and @are_definitions(@ancestors_of(table), entry.key, entry.hidden)
+}
+
+spec fn Hierarchy.are_definitions(self, tables: [Id], key: K, found: [Definition<V>]) -> Bool {
+  owners = tables.filter(table => @entries.defines(table, key))
+  found.size == owners.size and every at, definition in found {
+    @ancestry.id_of(definition.table) == owners[at]
+      and @entries.get(owners[at], key) is some(value)
+      and identical(value, definition.value)
+  }
 }
