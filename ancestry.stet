@@ -33,9 +33,14 @@ pub fn Ancestry.id(self, name: Str) -> Id fails Problem {
   @ids.get(name) else fail :unknown_table(name)
 }
 
-pub fn Ancestry.name(self, id: Id) -> Str { @nodes[id].name }
+pub fn Ancestry.name(self, id: Id) -> Str {
+  proved require @holds(id)
+
+  @nodes[id].name
+}
 
 pub fn Ancestry.names(self, ids: [Id]) -> List<Text> {
+  proved require @holds_all(ids)
   claim @are_names_of(result, ids)
 
   ids.map(id => @nodes[id].name)
@@ -43,9 +48,19 @@ pub fn Ancestry.names(self, ids: [Id]) -> List<Text> {
 
 pub fn Ancestry.all_names(self) -> List<Text> { @ids.keys().sorted() }
 
-pub fn Ancestry.parents(self, id: Id) -> [Id] { @nodes[id].parents }
+pub fn Ancestry.parents(self, id: Id) -> [Id] {
+  proved require @holds(id)
 
-pub fn Ancestry.order(self, id: Id) -> [Id] { @nodes[id].order }
+  @nodes[id].parents
+}
+
+pub fn Ancestry.order(self, id: Id) -> [Id] {
+  proved require @holds(id)
+  claim result == @order_of(id) and not result.is_empty() and @holds_all(result)
+
+  proof order_is_consistent(self, id)
+  @nodes[id].order
+}
 
 pub fn Ancestry.add(edit self, name: Str, parent_names: [Str]) -> Id fails Problem {
   claim if fails { identical(self, old self) }
@@ -60,6 +75,7 @@ pub fn Ancestry.add(edit self, name: Str, parent_names: [Str]) -> Id fails Probl
   id = @next_id
   parents = @parent_ids(parent_names)
   order = linearize(@nodes, Map(), id, parents) catch deadlock {
+    proof lists_are_held(self, Map(), parents)
     fail :clash(@explain(deadlock, name, parents, proof_only(Map())))
   }
 
@@ -170,9 +186,10 @@ fn Ancestry.plan(self, id: Id, new_parents: [Id]) -> Map<Id, List<Id>> fails Pro
   proof plan_starts(@nodes, orders, id, new_parents, affected)
   for at, table in affected {
     invariant is_planned_up_to(@nodes, orders, id, new_parents, affected, at)
-    invariant every each, _ in orders { @order_of(each).has(id) }
+    invariant every each, order in orders { @order_of(each).has(id) and @holds_all(order) }
 
     parents = if table == id { new_parents } else { @parents(table) }
+    proof lists_are_held(self, orders, parents)
     order = linearize(@nodes, orders, table, parents) catch deadlock {
       clash = @explain(deadlock, @name(table), parents, proof_only(orders))
       proof plan_stops(self, orders, id, new_parents, affected, at)
@@ -180,6 +197,7 @@ fn Ancestry.plan(self, id: Id, new_parents: [Id]) -> Map<Id, List<Id>> fails Pro
       fail :clash(clash)
     }
 
+    proof merge_is_held(self, table, planned_lists(@nodes, orders, parents), order)
     spec before = orders
     orders[table] = order
     proof plan_grows(@nodes, before, orders, id, new_parents, affected, at)
@@ -243,11 +261,16 @@ fn descendants(nodes: Map<Id, Node>, children: Map<Id, Set<Id>>, id: Id) -> Set<
 
 // Returns the first of these tables that is `ancestor`, or inherits from it.
 fn Ancestry.heir_among(self, tables: [Id], ancestor: Id) -> Id? {
+  proved require @holds_all(tables)
+
   tables[try tables.find_where(table => @order(table).has(ancestor))]
 }
 
 // Returns a chain from a table up to an ancestor, in which each table is a child of the next.
 fn Ancestry.path(self, start: Id, ancestor: Id) -> List<Id> {
+  proved require @holds(start) and @order_of(start).has(ancestor)
+  claim never panics
+  claim @holds_all(result)
   claim result.first() == start and result.last() == ancestor
   claim every at in 1..result.size {
     result[at - 1] != ancestor and @parents_of(result[at - 1]).has(result[at])
@@ -255,6 +278,7 @@ fn Ancestry.path(self, start: Id, ancestor: Id) -> List<Id> {
 
   var path: List<Id> = [start], table = start
   while table != ancestor {
+    invariant @holds_all(path) and @holds(table) and @order_of(table).has(ancestor)
     invariant path.first() == start and path.last() == table
     invariant every at in 1..path.size {
       path[at - 1] != ancestor and @parents_of(path[at - 1]).has(path[at])
@@ -262,7 +286,8 @@ fn Ancestry.path(self, start: Id, ancestor: Id) -> List<Id> {
 
     decreases @order_of(table).size
 
-    proof if @holds(table) { follows_parents(@nodes, table) }
+    proof follows_parents(@nodes, table)
+    proof comes_from_parents(@nodes, table)
     table = @heir_among(@parents(table), ancestor) else panic("an ancestor comes from a parent")
     path.push(table)
   }
@@ -348,6 +373,7 @@ fn Ancestry.explain(
   planned: ProofOnly<Map<Id, List<Id>>>,
 ) -> Clash {
   proved require c3.is_circle(planned_lists(@nodes, planned, parents), deadlock.demands)
+  proved require @holds_lists(planned_lists(@nodes, planned, parents))
   claim result.table == table and @is_circle(result, parents, planned)
 
   demands = deadlock.demands.map(demand => Demand {
@@ -364,6 +390,7 @@ fn Ancestry.explain(
 }
 
 fn link(edit children: Map<Id, Set<Id>>, child: Id, parents: [Id]) {
+  proved require every parent in parents { children.has(parent) }
   claim every table: Id { children.has(table) == (old children).has(table) }
   claim every table: Id {
     every other: Id {
@@ -386,6 +413,7 @@ fn link(edit children: Map<Id, Set<Id>>, child: Id, parents: [Id]) {
 }
 
 fn unlink(edit children: Map<Id, Set<Id>>, child: Id, parents: [Id]) {
+  proved require every parent in parents { children.has(parent) }
   claim every table: Id { children.has(table) == (old children).has(table) }
   claim every table: Id {
     every other: Id {
@@ -411,6 +439,10 @@ fn unlink(edit children: Map<Id, Set<Id>>, child: Id, parents: [Id]) {
 // The claims above are written in terms of these definitions, which are never compiled.
 
 pub spec fn Ancestry.holds(self, id: Id) -> Bool { @nodes.has(id) }
+
+pub spec fn Ancestry.holds_all(self, ids: [Id]) -> Bool {
+  every id in ids { @holds(id) }
+}
 
 pub spec fn Ancestry.id_of(self, name: Str) -> Id? { @ids.get(name) }
 

@@ -67,7 +67,10 @@ fn count_tails(lists: [List<Int>]) -> Map<Int, Int> {
           == (before.get(item) else 0) + tail(list, 0)[..at - 1].count_of(item)
       }
 
-      waiting[list[at]] = (waiting.get(list[at]) else 0) + 1
+      // As `+= 1`, this is a count, whose overflow needn't be ruled out by a proof.
+      var count = waiting.get(list[at]) else 0
+      count += 1
+      waiting[list[at]] = count
     }
   }
 
@@ -117,6 +120,7 @@ fn advance(lists: [List<Int>], edit heads: List<Size>, edit waiting: Map<Int, In
 // Following those waits from any unfinished list has to come back to a list that it has passed.
 fn find_circle(lists: [List<Int>], heads: [Size], start: Size) -> List<Demand> {
   proved require fits(lists, heads) and start < lists.size and heads[start] < lists[start].size
+  proved require is_stuck(lists, heads, lists.size)
   claim is_circle(lists, result)
 
   var trail = List<Demand>(), second = lists[start][heads[start]]
@@ -142,6 +146,9 @@ fn find_circle(lists: [List<Int>], heads: [Size], start: Size) -> List<Demand> {
 
 // Returns the index of the first list that has `item` in its tail.
 fn blocker(lists: [List<Int>], heads: [Size], item: Int) -> Size {
+  proved require is_in_a_tail(lists, heads, item)
+  claim never panics
+
   for at, list in lists {
     if heads[at] < list.size and list[heads[at] + 1..].has(item) { return at }
   }

@@ -366,6 +366,7 @@ fn Hierarchy.locate(edit self, table: Id, key: read K) -> Id? {
 
 fn Hierarchy.definition(self, owner: Id, key: read K) -> Definition<V>? {
   from self
+  proved require @ancestry.holds(owner)
 
   Definition { table: @ancestry.name(owner), value: try @entries.get(owner, key) }
 }
@@ -373,6 +374,7 @@ fn Hierarchy.definition(self, owner: Id, key: read K) -> Definition<V>? {
 // Returns the key's definitions in these tables, in the same order.
 fn Hierarchy.definitions(self, tables: [Id], key: read K) -> List<Definition<V>> {
   from self
+  proved require @ancestry.holds_all(tables)
   claim @are_definitions(tables, key, result)
   claim result.is_empty() == @entries.has_no_owner(tables, key)
 

@@ -16,7 +16,14 @@ pub fn Memo.remember(edit self, table: Id, key: read K, owner: Id) {
 
 pub fn Memo.forget_key(edit self, key: read K) { @owners.swap_remove(key) }
 
-pub fn Memo.size(self) -> Int { @owners.map((_, tables) => tables.size).sum() }
+pub fn Memo.size(self) -> Int {
+  var size = 0
+  for _, tables in @owners {
+    size = size.checked_add(tables.size) else panic("what fits in memory can be counted")
+  }
+
+  size
+}
 
 // The claims in lineage.stet are written in terms of these definitions, which are never compiled.
 

@@ -2,6 +2,11 @@
 //
 // A lookup has to hash its key, and `get` copies a value, so the limits on work are for Ints. They
 // depend on the length of the table's name, and not at all on the size of the hierarchy.
+
+// Most claims say nothing of a call that panics, so the package's indexes and lookups have to be
+// proved too. In lineage.stet, this line would make each user's release prove the package again.
+must only panic explicitly
+
 import cost
 import ./lineage { Hierarchy, Problem }
 
