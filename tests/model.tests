@@ -5,11 +5,24 @@ import random
 
 type Model { parents: Map<Text, List<Text>> = Map(), values: Map<(Text, Int), Int> = Map() }
 
-// Returns none if the table has no consistent order. There must be no cycle.
-fn Model.order(self, table: Str) -> List<Text>? {
-  var lists = List<List<Text>>(), order: List<Text> = [table]
-  for parent in @parents[table] { lists.push(try @order(parent)) }
-  lists.push(@parents[table])
+// Returns the order of each table that has a consistent one. There must be no cycle.
+fn Model.orders(self) -> Map<Text, List<Text>> {
+  var orders = Map<Text, List<Text>>()
+  loop {
+    known = orders.size
+    for table, parents in @parents {
+      if orders.has(table) or not parents.all(parent => orders.has(parent)) { continue }
+      var lists = parents.map(parent => orders[parent])
+      lists.push(parents)
+      orders[table] = linearize(table, lists) else continue
+    }
+
+    if orders.size == known { return orders }
+  }
+}
+
+fn linearize(table: Str, take lists: List<List<Text>>) -> List<Text>? {
+  var order: List<Text> = [table]
   loop {
     lists.retain(list => not list.is_empty())
     if lists.is_empty() { return order }
@@ -21,7 +34,13 @@ fn Model.order(self, table: Str) -> List<Text>? {
 }
 
 fn Model.reaches(self, table: Str, ancestor: Str) -> Bool {
-  table == ancestor or @parents[table].any(parent => @reaches(parent, ancestor))
+  var reached = Set<Text>.of([table]), at = 0
+  while at < reached.size {
+    reached.extend(@parents[reached.key_at(at)])
+    at += 1
+  }
+
+  reached.has(ancestor)
 }
 
 fn Model.definitions(self, order: [Text], key: Int) -> List<(Text, Int)> {
@@ -37,7 +56,7 @@ fn Model.objection(self, table: Str, parents: [Text]) -> Str? {
 
   if parents.any(parent => @reaches(parent, table)) { return "cycle" }
   proposed = @with_parents(table, parents)
-  if proposed.parents.any((name, _) => proposed.order(name) is none) { "clash" } else { none }
+  if proposed.orders().size < proposed.parents.size { "clash" } else { none }
 }
 
 fn Model.with_parents(take self, table: Str, parents: [Text]) -> Model {
@@ -57,7 +76,8 @@ table kind(problem: Problem) -> Str {
 
 // Each demand has to be one that the proposed hierarchy makes, and together they form a circle.
 fn check_clash(proposed: Model, clash: Clash) {
-  expect proposed.order(clash.table) is none and clash.demands.size >= 2
+  orders = proposed.orders()
+  expect not orders.has(clash.table) and clash.demands.size >= 2
   for at, demand in clash.demands {
     list = match demand.source {
       :parents_of(table) => {
@@ -66,7 +86,7 @@ fn check_clash(proposed: Model, clash: Clash) {
       }
       :order_of(parent) => {
         expect proposed.parents[clash.table].has(parent)
-        proposed.order(parent) else panic("a clash quotes an order that doesn't exist")
+        orders.get(parent) else panic("a clash quotes an order that doesn't exist")
       }
     }
 
@@ -85,6 +105,7 @@ fn check_reason(proposed: Model, table: Str, problem: Problem) {
 
 const table_count = 8
 const key_count = 3
+const large_table_count = 40
 
 type Name = Int where 0 <= it < table_count
 type KeyNumber = Int where 0 <= it < key_count
@@ -172,8 +193,10 @@ fn owned(found: Definition<Int>) -> (Text, Int) { (found.table, found.value) }
 // Asks every question. That also leaves each lookup remembered, for the next step to spoil.
 fn Pair.compare(edit self) {
   expect @tables.tables() == @model.parents.keys().sorted()
+  orders = @model.orders()
+  var found_count = 0
   for table, parents in @model.parents {
-    order = @model.order(table) else panic("{table} was left without an order")
+    order = orders.get(table) else panic("{table} was left without an order")
     expect @tables.order(table) == order and @tables.parents(table) == parents
 
     var keys = List<Int>(), own_keys = List<Int>(), overrides = Map<Int, List<(Text, Int)>>()
@@ -194,6 +217,14 @@ fn Pair.compare(edit self) {
     }
 
     expect @tables.keys(table).sorted() == keys and @tables.own_keys(table).sorted() == own_keys
+    found_count += keys.size
+
+    // The keys of nearer tables come first.
+    distances = @tables.keys(table).map(key => {
+      order.find_where(owner => @model.values.has((owner, key))) else panic("nothing defines it")
+    })
+
+    expect distances.is_sorted()
     listed = @tables.overrides(table)
     expect listed.size == overrides.size
     for entry in listed {
@@ -201,6 +232,8 @@ fn Pair.compare(edit self) {
       expect overrides[entry.key][1..] == entry.hidden.map(found => owned(found))
     }
   }
+
+  expect @tables.remembered_count() == found_count
 }
 
 test "it agrees with the model after every step" (steps: List<Step>) {
@@ -247,4 +280,47 @@ test "it agrees with the model on a long walk, which meets every refusal" {
 
   expect met
     == Set<Text>.of(["unknown", "taken", "repeated", "cycle", "clash", "descendant", "children"])
+}
+
+// Returns up to 16 different tables below this one. Highest first is a consistent order, so those
+// that are shuffled are the ones that tend to clash.
+fn many_parents(edit rng: random.Rng, table: Int) -> List<Text> {
+  var numbers = List.filled_by(table, n => n)
+  rng.shuffle(edit numbers)
+  numbers.truncate(rng.below(17))
+  if rng.below(4) > 0 { numbers.sort_by_int(n => -n) }
+  numbers.map(n => "t{n}")
+}
+
+test "it agrees with the model on a large hierarchy, whose tables have many parents" {
+  set_time_limit(120s)
+  var rng = random.new(1), pair = Pair {}, widest_added = 0, widest_changed = 0, met = Set<Text>()
+  for n in 0..large_table_count {
+    loop {
+      parents = many_parents(edit rng, n)
+      if pair.declare("t{n}", parents, is_new: true) is none {
+        widest_added = max(widest_added, parents.size)
+        break
+      }
+    }
+  }
+
+  for _ in 0..200 {
+    n = rng.below(large_table_count)
+    parents = many_parents(edit rng, if rng.below(8) == 0 { large_table_count } else { n })
+    if pair.declare("t{n}", parents, is_new: false) is some(problem) {
+      met.add(kind(problem))
+      if problem is :clash(clash) and clash.table != "t{n}" { met.add("descendant") }
+    } else {
+      widest_changed = max(widest_changed, parents.size)
+    }
+
+    value = if rng.below(3) == 0 { none } else { some(rng.below(1000)) }
+    _ = pair.write("t{rng.below(large_table_count)}", rng.below(key_count), value)
+    pair.compare()
+  }
+
+  // The walk is only worth its time if wide edits get through, and others are refused.
+  expect widest_added >= 10 and widest_changed >= 10
+  expect met == Set<Text>.of(["cycle", "clash", "descendant"])
 }
