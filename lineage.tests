@@ -95,6 +95,14 @@ test "bad names are refused" {
   expect tables.parents("new") fails :unknown_table("new")
 }
 
+test "any text is a name, and names are compared byte for byte" {
+  var tables = Tables.new()
+  names: List<Text> = ["", " ", "a", "A", "\u{e9}", "e\u{301}"]
+  for name in names { tables.add_table(name) }
+  tables.add_table("all", names)
+  expect tables.order("all")[1..] == names
+}
+
 fn describe(found: Definition<Int>?) -> Text {
   if found is some(definition) { "{definition.value} from {definition.table}" } else { "nothing" }
 }
@@ -198,6 +206,13 @@ test "an override lists all that it hides" {
   expect tables.overrides("bsae") fails :unknown_table("bsae")
 }
 
+test "an entry overrides an inherited one of the same value" {
+  var tables = diamond()
+  for table in ["base", "both"] { tables.set(table, "size", 1) }
+  [only] = tables.overrides("both") else panic("only size is overridden")
+  expect only.hidden.map(found => describe(found)) == ["1 from base"]
+}
+
 test "new parents reorder every descendant" {
   var tables = build(["base", "extra", "left base", "right base", "both left right", "leaf both"])
   tables.set_parents("left", ["extra", "base"])
@@ -228,6 +243,15 @@ test "a change can clash with the parents that a descendant declares" {
   var tables = build(["x", "y", "xy x y"])
   expect refusal(() => tables.set_parents("y", ["x"]))
     == "xy would have no consistent order: xy lists x before y, and y's order has y before x"
+}
+
+test "two parents can be swapped in tables that share a descendant, a step at a time" {
+  var tables = build(["x", "y", "a x y", "b x y", "both a b"])
+  expect tables.set_parents("a", ["y", "x"]) fails :clash(Clash { table: "both", .. })
+  tables.set_parents("b", ["x"])
+  tables.set_parents("a", ["y", "x"])
+  tables.set_parents("b", ["y", "x"])
+  expect tables.order_text("both") == "both a b y x"
 }
 
 test "a cycle is refused with its path" {
@@ -318,9 +342,10 @@ test "a lookup stays remembered through edits that can't move it" {
   expect tables.remembered_count() == 0 and tables.get("left", "size") == 9
 }
 
-test "misses take no memory" {
+test "misses and next lookups take no memory" {
   var tables = sized_diamond()
   for n in 0..100 { expect tables.get("both", "key {n}") is none }
+  expect describe(tables.find_next("both", "size", after: "both")) == "1 from left"
   expect tables.remembered_count() == 0
 }
 
@@ -360,4 +385,6 @@ test "many parents keep their declared order" {
   for parent in parents.sorted() { tables.add_table(parent, ["root"]) }
   tables.add_table("all", parents)
   expect tables.order_text("all") == "all {parents.join(" ")} root"
+  tables.set_parents("all", parents.reversed())
+  expect tables.order_text("all") == "all {parents.reversed().join(" ")} root"
 }
