@@ -154,7 +154,6 @@ fn Ancestry.child_names(self, id: Id) -> List<Text> {
   children = @children[id].keys()
   prove every child: Id { children.has(child) == is_child(@children, id, child) }
   names = @names(children)
-  prove every child in children { names.has(@nodes[child].name) }
   prove every name: Text {
     names.has(name) == (@id_of(name) is some(child) and children.has(child))
   }

@@ -231,8 +231,6 @@ pub proof fn merge_is_unique(lists: [List<Int>], one: [Int], other: [Int]) {
 
   n = min(one.size, other.size)
   merges_start_alike(lists, one, other, n)
-  if n < one.size { prove other.has(one[n]) }
-  if n < other.size { prove one.has(other[n]) }
 }
 
 // A deadlock is never a false alarm: whatever order one tries, it goes against some list.

@@ -269,8 +269,4 @@ proof fn lists_are_held(ancestry: Ancestry, orders: Map<Id, List<Id>>, parents: 
 proof fn merge_is_held(ancestry: Ancestry, id: Id, lists: [List<Id>], order: [Id]) {
   require ancestry.holds(id), ancestry.holds_lists(lists), is_linearization(id, lists, order)
   claim ancestry.holds_all(order)
-
-  prove every at in 1..order.size {
-    order[1..][at - 1] == order[at] and c3.is_listed(lists, order[at])
-  }
 }

@@ -140,24 +140,10 @@ proof fn fewer_heads_left(lists: [List<Int>], heads: [Size], trail: [Demand], ne
 proof fn next_is_ready(lists: [List<Int>], merged: [Int], n: Int) {
   require is_merge(lists, merged), 0 <= n < merged.size
   claim not merged[..n].has(merged[n]) and not has_to_wait(lists, merged[..n], merged[n])
-
-  prove rank(merged, merged[n]) == n
-  prove every list in lists {
-    every j in 0..list.size {
-      every i in 0..j {
-        if list[j] == merged[n] { merged[..n].has(list[i]) }
-      }
-    }
-  }
 }
 
-proof fn one_is_preferred(lists: [List<Int>], taken: [Int], one: Int, other: Int) {
-  require is_preferred(lists, taken, one), not taken.has(one), not has_to_wait(lists, taken, one)
-  require is_preferred(lists, taken, other), not taken.has(other)
-  require not has_to_wait(lists, taken, other)
-  claim one == other
-}
-
+// After the same start, both take a ready item from the first list that has one, and a list has
+// only one that's ready.
 proof fn merges_start_alike(lists: [List<Int>], one: [Int], other: [Int], n: Int) {
   require is_merge(lists, one), prefers_earlier_lists(lists, one)
   require is_merge(lists, other), prefers_earlier_lists(lists, other)
@@ -168,6 +154,5 @@ proof fn merges_start_alike(lists: [List<Int>], one: [Int], other: [Int], n: Int
     merges_start_alike(lists, one, other, n - 1)
     next_is_ready(lists, one, n - 1)
     next_is_ready(lists, other, n - 1)
-    one_is_preferred(lists, one[..n - 1], one[n - 1], other[n - 1])
   }
 }

@@ -31,7 +31,6 @@ proof fn no_merge_meets_a_clash(
   claim not c3.is_merge(planned_lists(ancestry.nodes, orders, parents), order)
 
   if c3.is_merge(planned_lists(ancestry.nodes, orders, parents), order) {
-    prove c3.respects(order, parents)
     prove every parent in parents {
       c3.respects(order, planned_order(ancestry.nodes, orders, parent))
     }
@@ -77,6 +76,7 @@ proof fn refusals_rule_out_adding(ancestry: Ancestry, name: Str, names: [Str]) {
         if problem is :clash(clash) {
           no_merge_meets_a_clash(ancestry, clash, parents, Map(), order)
         } else {
+          // No order can have a repeated parent before itself.
           no_merge_meets_a_bad_list(ancestry, problem, names, order)
         }
       }
@@ -96,8 +96,6 @@ proof fn parents_are_shorter(
     nodes.has(parent)
       and planned_order(nodes, orders, parent).size < planned_order(nodes, orders, table).size
   }
-
-  prove is_settled(nodes, orders, id, new_parents, table)
 }
 
 // Orders get shorter along a path of parents, so it can't come back to its start.
@@ -144,6 +142,8 @@ proof fn plans_agree(
   decreases planned_order(nodes, whole, table).size
 
   parents = planned_parents(nodes, table, id, new_parents)
+
+  // This is why the induction ends.
   parents_are_shorter(nodes, whole, id, new_parents, table)
   prove every parent in parents {
     planned_order(nodes, partial, parent) == planned_order(nodes, whole, parent)
@@ -151,9 +151,6 @@ proof fn plans_agree(
     plans_agree(nodes, partial, whole, id, new_parents, pending, parent)
   }
 
-  prove identical(planned_lists(nodes, partial, parents), planned_lists(nodes, whole, parents))
-  prove is_settled(nodes, partial, id, new_parents, table)
-  prove is_settled(nodes, whole, id, new_parents, table)
   linearization_is_unique(
     table,
     planned_lists(nodes, whole, parents),
@@ -215,7 +212,6 @@ proof fn refusal_rules_out_plan(
         }
       }
       else => {
-        prove is_settled(ancestry.nodes, whole, id, parents, id)
         order = planned_order(ancestry.nodes, whole, id)
         no_merge_meets_a_bad_list(ancestry, problem, names, order[1..])
       }
