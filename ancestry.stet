@@ -435,7 +435,8 @@ fn unlink(edit children: Map<Id, Set<Id>>, child: Id, parents: [Id]) {
   }
 }
 
-// The claims above are written in terms of these definitions, which are never compiled.
+// The claims above are written in terms of these definitions and those in refusals.stet, which are
+// never compiled.
 
 pub spec fn Ancestry.holds(self, id: Id) -> Bool { @nodes.has(id) }
 

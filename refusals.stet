@@ -145,3 +145,50 @@ spec fn Ancestry.is_made(
     }
   }
 }
+
+// A plan gives `id` new parents, and some tables new `orders`. The rest stay as they are.
+
+spec fn planned_order(nodes: Map<Id, Node>, orders: Map<Id, List<Id>>, table: Id) -> List<Id> {
+  orders.get(table) else order_in(nodes, table)
+}
+
+spec fn planned_parents(
+  nodes: Map<Id, Node>,
+  table: Id,
+  id: Id,
+  new_parents: List<Id>,
+) -> List<Id> {
+  if table == id { new_parents } else { nodes.get(table)?.parents else [] }
+}
+
+spec fn planned_lists(
+  nodes: Map<Id, Node>,
+  orders: Map<Id, List<Id>>,
+  parents: List<Id>,
+) -> [List<Id>] {
+  parents.map(parent => planned_order(nodes, orders, parent)) + [parents]
+}
+
+// The table would have the right order, if `id` had the new parents and `orders` were applied.
+spec fn is_settled(
+  nodes: Map<Id, Node>,
+  orders: Map<Id, List<Id>>,
+  id: Id,
+  new_parents: List<Id>,
+  table: Id,
+) -> Bool {
+  lists = planned_lists(nodes, orders, planned_parents(nodes, table, id, new_parents))
+  is_linearization(table, lists, planned_order(nodes, orders, table))
+}
+
+spec fn is_plan(
+  nodes: Map<Id, Node>,
+  orders: Map<Id, List<Id>>,
+  id: Id,
+  new_parents: List<Id>,
+) -> Bool {
+  (every table, _ in orders { nodes.has(table) }) and every table, _ in nodes {
+    (every parent in planned_parents(nodes, table, id, new_parents) { nodes.has(parent) })
+      and is_settled(nodes, orders, id, new_parents, table)
+  }
+}
