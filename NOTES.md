@@ -14,7 +14,12 @@
 4. A change that would leave any table without a consistent order is refused, and a refused change
    changes nothing.
 5. A refusal shows me demands that are really made, and that can't all be met.
-6. A remembered lookup never gives me an answer that a fresh one wouldn't.
+6. A remembered lookup never gives me an answer that a fresh one wouldn't, and asking for it again
+   takes no longer in a larger hierarchy.
+7. A change is refused only for a real reason, which the refusal names.
+8. An accepted change touches only what I asked it to, and the orders that follow from that. No other
+   table, list of parents or entry is lost or altered.
+9. A removed table's entries are freed, and never show up in a later table.
 
 ## Other rules
 - Any text is a table's name, even an empty one, and names are compared byte for byte.

@@ -67,22 +67,58 @@ square of its depth. On one machine, bench/main.stet added 100,000 tables in 0.1
 took 30 ns.
 
 ## What's proved
-- After any edits, each table's order is the C3 merge of its parents' orders and its list of parents.
-  So the table comes first, each ancestor is there once, and neither its parents nor any parent's own
-  order are reversed.
-- An accepted `add_table` or `set_parents` gives the table the parents that were asked for. A refused
-  edit changes nothing.
-- The merge fails only with a circle of demands that its lists really make, and no order can meet
-  such a circle.
-- `get` and `find` give the first definition along the order, and `find_next` the first after the
-  given table, or none if there isn't one. No remembered lookup is ever out of date.
-- `set` and `unset` change one entry, and leave the others alone.
-- No call loops forever.
+**Orders**
+- After any edits, each table's order is the C3 merge of its parents' orders and its list of parents,
+  and only one order fits that description. So the table comes first, each ancestor is there once,
+  and neither its parents nor any parent's own order are reversed.
+- `order`, `parents`, `tables` and `has_table` report just what the hierarchy holds.
 
-Proofs that involve entries, or a `Hierarchy`'s own methods, are checked for Int keys and values.
+**Refusals**
+- No good edit is refused. `add_table` is accepted if the name is free, and the parents exist and
+  allow a consistent order. `set_parents` and `check_parents` succeed just when the tables that they
+  name exist and every table would have a C3 order. `remove_table` succeeds just when the table
+  exists and has no children.
+- The `Problem` that those four fail with is true, names and all. A cycle's links would all exist. A
+  clash's demands are made by the parents or orders that it names, as they would be after the edit,
+  and they form a circle that no order can meet.
+- A refused edit changes nothing.
+
+**Accepted edits**
+- `add_table` adds an empty table with the parents that were asked for, and changes nothing else.
+- `set_parents` gives the table the parents that were asked for. It changes no entry, no other
+  table's parents, and no order but those of the table and its descendants.
+- `remove_table` removes that table and keeps none of its entries. The others keep their parents,
+  orders and entries.
+- `set` and `unset` change one entry, return its earlier value, and leave the other entries and the
+  hierarchy alone.
+
+**Lookups**
+- `get` and `find` give the first definition along the order, and `find_next` the first after the
+  given table, or none if there isn't one.
+- `overrides` lists just the table's entries that hide an inherited one, each with all that it hides,
+  nearest first. `keys` and `own_keys` list just the keys that they should.
+- No remembered lookup is ever out of date. `get` and `remember` remember a lookup if it finds
+  something, and it's kept until an edit that NOTES.md names, or `forget_lookups`.
+- `get` and `find` answer a remembered lookup in a number of steps that depends only on the length of
+  the table's name. That counts a hash table's lookup as the cost of reading its key. Other types of
+  key and value add the cost of hashing one and copying the other.
+
+No call loops forever, and no index or internal lookup can panic.
+
+The proofs are checked for Int keys and values. They assume that Stet's standard library does what it
+says, and that memory doesn't run out.
 
 ## What's only tested
-That good edits are accepted, which `Problem` a bad one gets, the names in a refusal or in a list of
-tables, `check_parents`, what `remove_table` removes, `overrides` and the lists of keys. Tests compare
-these with a plain model over thousands of random edits, and the orders with published examples. The
-package's own indexes and counts are checked at run time, where only a bug in it could cause a panic.
+- Which `Problem` is given when several are true, that `check_parents` gives the same one as
+  `set_parents`, the `Problem` from a call that reads a table or edits an entry, and the wording.
+- That lists of tables and keys are in the order that's promised, and that they and `overrides` have
+  no repeats.
+- `remembered_count`, and that a new hierarchy is empty.
+- That an edit doesn't slow down as unrelated tables are added.
+
+Tests compare the package with a plain model over thousands of random edits of 8 tables, and hundreds
+of 40 tables with up to 16 parents each. They compare orders with published examples, and
+test/large.stet runs 100,000 tables and a chain of 5,000. The times and the memory under Costs were
+measured by hand.
+
+The overflow of a 64-bit count, such as that of the tables ever added, is checked at run time.
