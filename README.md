@@ -99,9 +99,8 @@ took 30 ns.
   nearest first. `keys` and `own_keys` list just the keys that they should.
 - No remembered lookup is ever out of date. `get` and `remember` remember a lookup if it finds
   something, and it's kept until an edit that NOTES.md names, or `forget_lookups`.
-- `get` and `find` answer a remembered lookup in a number of steps that depends only on the length of
-  the table's name. That counts a hash table's lookup as the cost of reading its key. Other types of
-  key and value add the cost of hashing one and copying the other.
+- `get` and `find` answer a remembered lookup without fetching or searching the table's order. The
+  time that it takes is only tested.
 
 No call loops forever, and no index or internal lookup can panic.
 
@@ -114,7 +113,7 @@ says, and that memory doesn't run out.
 - That lists of tables and keys are in the order that's promised, and that they and `overrides` have
   no repeats.
 - `remembered_count`, and that a new hierarchy is empty.
-- That an edit doesn't slow down as unrelated tables are added.
+- That a remembered lookup stays quick in a deep chain, and an edit among many unrelated tables.
 
 Tests compare the package with a plain model over thousands of random edits of 8 tables, and hundreds
 of 40 tables with up to 16 parents each. They compare orders with published examples, and

@@ -218,6 +218,9 @@ pub fn Hierarchy.get<K, V: Owned + Copy>(edit self, table: Str, key: read K) -> 
   }
 
   claim if @ancestry.id_of(table) is some(id) { @has_looked_up(old @memo, id, key) }
+  claim if (old self).remembers(table, key) {
+    Ancestry.order never called and Entries.first_owner never called
+  }
 
   owner = try @locate(@ancestry.id(table), key)
   @entries.get(owner, key)
@@ -229,6 +232,9 @@ pub fn Hierarchy.find(self, table: Str, key: read K) -> Definition<V>? fails Pro
   from self
   claim fails == not @has_table(table)
   claim if succeeds { @is_first_definition(@order_of(table), key, result) }
+  claim if @remembers(table, key) {
+    Ancestry.order never called and Entries.first_owner never called
+  }
 
   id = @ancestry.id(table)
   owner = @memo.owner(id, key) else try @entries.first_owner(@ancestry.order(id), key)

@@ -14,7 +14,7 @@ fn repeat_quickly(what: Str, count: Int, call: fn(Int) fails Problem) {
   start = Clock.monotonic()
   for n in 0..count {
     call(n)
-    check("{what} are quick", Clock.monotonic() - start < 30s)
+    if Clock.monotonic() - start > 30s { panic("{what} are too slow") }
   }
 }
 
@@ -41,6 +41,13 @@ fn deep_chain() {
   tables.set_parents("0", ["extra"])
   check("the chain is reordered", tables.order("4999").size == 5001)
   check("its end inherits from the new root", tables.get("4999", 1) == 7)
+  repeat_quickly("remembered gets", 10_000_000, _ => {
+    check("get still inherits", tables.get("4999", 1) == 7)
+  })
+
+  repeat_quickly("remembered finds", 10_000_000, _ => {
+    check("find inherits too", tables.find("4999", 1)?.value == 7)
+  })
 }
 
 fn main() {
