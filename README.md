@@ -53,11 +53,14 @@ demo/main.stet is a longer example.
 | `remember(table, key)` | Remembers a lookup for `find`, which only reads and so can't do that itself. |
 | `remembered_count()`, `forget_lookups()` | Count the remembered lookups, and free their memory. |
 
-A key that nothing defines gives none. A call that's refused changes nothing, and fails with a
-`Problem`, which you can print or match: `:unknown_table`, `:name_taken`, `:repeated_parent`,
-`:cycle`, `:clash`, `:has_children` or `:not_in_order`. A `:clash` names the table that would have no
-order, and a circle of demands. Each says that one table comes before another, and whether that's
-from the declared parents or from a parent's order. problems.stet has the details.
+A Text key can be passed as a Str, and a List key as a slice, which is then copied for the call. A
+key that nothing defines gives none.
+
+A call that's refused changes nothing, and fails with a `Problem`, which you can print or match:
+`:unknown_table`, `:name_taken`, `:repeated_parent`, `:cycle`, `:clash`, `:has_children` or
+`:not_in_order`. A `:clash` names the table that would have no order, and a circle of demands. Each
+says that one table comes before another, and whether that's from the declared parents or from a
+parent's order. problems.stet has the details.
 
 ## Costs
 A remembered lookup takes constant time, and any other walks the order. `set_parents` reorders only

@@ -20,6 +20,9 @@ pub type NotInOrder = problems.NotInOrder
 //
 // A call that names a table which doesn't exist fails with `:unknown_table`. A call that fails
 // changes nothing.
+//
+// Public calls take a key as `K`, so that a Str or a slice is copied for the caller. Outside std,
+// `read K` would refuse one.
 pub type Hierarchy<K: Key + Copy + Owned, V: Owned> {
   ancestry: Ancestry,
   entries: Entries<K, V>,
@@ -154,8 +157,7 @@ pub fn Hierarchy.order(self, table: Str) -> List<Text> fails Problem {
 }
 
 // Defines a key in the table itself. It returns the table's own earlier value, if it had one.
-pub fn Hierarchy.set(edit self, table: Str, key: read K, take value: V) -> ignorable V?
-    fails Problem {
+pub fn Hierarchy.set(edit self, table: Str, key: K, take value: V) -> ignorable V? fails Problem {
   claim if fails { identical(self, old self) }
   claim fails == not (old self).has_table(table)
   claim identical(@ancestry, old @ancestry)
@@ -178,7 +180,7 @@ pub fn Hierarchy.set(edit self, table: Str, key: read K, take value: V) -> ignor
 }
 
 // Removes the table's own definition of a key, and returns it. An inherited one then shows again.
-pub fn Hierarchy.unset(edit self, table: Str, key: read K) -> ignorable V? fails Problem {
+pub fn Hierarchy.unset(edit self, table: Str, key: K) -> ignorable V? fails Problem {
   claim if fails { identical(self, old self) }
   claim fails == not (old self).has_table(table)
   claim identical(@ancestry, old @ancestry)
@@ -202,7 +204,7 @@ pub fn Hierarchy.unset(edit self, table: Str, key: read K) -> ignorable V? fails
 
 // Returns a copy of the first value that a key has along the table's order. It remembers where that
 // was, so asking again takes constant time.
-pub fn Hierarchy.get<K, V: Owned + Copy>(edit self, table: Str, key: read K) -> V? fails Problem {
+pub fn Hierarchy.get<K, V: Owned + Copy>(edit self, table: Str, key: K) -> V? fails Problem {
   claim if fails { identical(self, old self) }
   claim fails == not @has_table(table)
   claim identical(@ancestry, old @ancestry) and identical(@entries, old @entries)
@@ -228,7 +230,7 @@ pub fn Hierarchy.get<K, V: Owned + Copy>(edit self, table: Str, key: read K) -> 
 
 // Returns the first definition of a key along the table's order, without copying its value. It uses
 // a remembered lookup if there is one, but can't add one, since it only reads the hierarchy.
-pub fn Hierarchy.find(self, table: Str, key: read K) -> Definition<V>? fails Problem {
+pub fn Hierarchy.find(self, table: Str, key: K) -> Definition<V>? fails Problem {
   from self
   claim fails == not @has_table(table)
   claim if succeeds { @is_first_definition(@order_of(table), key, result) }
@@ -243,7 +245,7 @@ pub fn Hierarchy.find(self, table: Str, key: read K) -> Definition<V>? fails Pro
 
 // Remembers a lookup as `get` does, to speed up `find` for values that are costly or impossible to
 // copy.
-pub fn Hierarchy.remember(edit self, table: Str, key: read K) fails Problem {
+pub fn Hierarchy.remember(edit self, table: Str, key: K) fails Problem {
   claim if fails { identical(self, old self) }
   claim fails == not @has_table(table)
   claim identical(@ancestry, old @ancestry) and identical(@entries, old @entries)
@@ -255,8 +257,7 @@ pub fn Hierarchy.remember(edit self, table: Str, key: read K) fails Problem {
 // Returns the first definition of a key that comes after the table `after` in `table`'s order, as
 // `super` does. That may be in a sibling of `after`, which `after` itself doesn't inherit from. It
 // fails with `:not_in_order` unless `after` is the table or one of its ancestors.
-pub fn Hierarchy.find_next(self, table: Str, key: read K, after: Str) -> Definition<V>?
-    fails Problem {
+pub fn Hierarchy.find_next(self, table: Str, key: K, after: Str) -> Definition<V>? fails Problem {
   from self
   claim fails == not @has_in_order(table, after)
   claim if succeeds {
