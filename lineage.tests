@@ -143,6 +143,7 @@ test "a misspelled table isn't taken for an empty one" {
   expect tables.set("bsae", "size", 1) fails :unknown_table("bsae")
   expect tables.unset("bsae", "size") fails :unknown_table("bsae")
   expect tables.find("bsae", "size") fails :unknown_table("bsae")
+  expect tables.find_next("bsae", "size", after: "base") fails :unknown_table("bsae")
   expect tables.keys("bsae") fails :unknown_table("bsae")
   expect tables.own_keys("bsae") fails :unknown_table("bsae")
 }
