@@ -5,6 +5,9 @@
   any, so that no table loses entries unnoticed.
 - "The entries a table overrides" is read as the inherited definitions that the table's own entries
   hide. Where one parent's entry hides another parent's, the child overrides nothing.
+- Should several tables be able to change parents in one checked edit? Today each edit is checked by
+  itself, so a swap in two tables that share a descendant takes the steps in README.md. If the goal
+  turns out to clash, the caller is left partway, unless they worked on a copy.
 
 ## Rules that must always hold
 1. A table comes before its parents, and its parents stay in the order that I declared.
@@ -23,8 +26,6 @@
 
 ## Other rules
 - Any text is a table's name, even an empty one, and names are compared byte for byte.
-- Each edit is checked by itself. To swap two parents in several tables that share a descendant,
-  first drop one of the two from all but one of them.
 - If an edit would break several tables, the refusal names one, whose parents would all still have
   orders. Its demands quote those orders as they would be after the edit.
 - An entry overrides an inherited one even if their values are equal.

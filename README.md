@@ -62,6 +62,10 @@ A call that's refused changes nothing, and fails with a `Problem`, which you can
 says that one table comes before another, and whether that's from the declared parents or from a
 parent's order. problems.stet has the details.
 
+Each edit is checked by itself, so changes that are only consistent together can be refused one by
+one. To make them, clear the parents of those tables and all their descendants, children first. Then
+give each its parents, parents first. If the result is consistent, no step is refused.
+
 ## Costs
 A remembered lookup takes constant time, and any other walks the order. `set_parents` reorders only
 the table and its descendants. Each table stores its whole order, so a chain's memory grows with the

@@ -255,6 +255,19 @@ test "two parents can be swapped in tables that share a descendant, a step at a 
   expect tables.order_text("both") == "both a b y x"
 }
 
+test "dropping a parent doesn't free a swap across a third one, but starting afresh does" {
+  var tables = build(["x", "m", "y", "a x m y", "b x m y", "both a b"])
+  for kept in [["x", "m"], ["m", "y"]] {
+    tables.set_parents("b", kept)
+    expect tables.set_parents("a", ["y", "m", "x"]) fails :clash(Clash { table: "both", .. })
+  }
+
+  for table in ["both", "a", "b"] { tables.set_parents(table, []) }
+  for table in ["a", "b"] { tables.set_parents(table, ["y", "m", "x"]) }
+  tables.set_parents("both", ["a", "b"])
+  expect tables.order_text("both") == "both a b y m x"
+}
+
 test "a cycle is refused with its path" {
   var tables = diamond()
   expect tables.set_parents("left", ["left"]) fails :cycle(["left", "left"])

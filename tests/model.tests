@@ -324,3 +324,40 @@ test "it agrees with the model on a large hierarchy, whose tables have many pare
   expect widest_added >= 10 and widest_changed >= 10
   expect met == Set<Text>.of(["cycle", "clash", "descendant"])
 }
+
+// Returns all of the tables, tangled by whichever random edits were accepted.
+fn random_pair(edit rng: random.Rng) -> Pair {
+  var pair = Pair {}, names = List.filled_by(table_count, n => n)
+  rng.shuffle(edit names)
+  for name in names { _ = pair.apply(:add(name, [])) }
+  for _ in 0..30 {
+    rng.shuffle(edit names)
+    parents: List<Text> = names[1..=rng.below(3) + 1].map(n => "t{n}")
+    _ = pair.declare("t{names[0]}", parents, is_new: false)
+  }
+
+  pair
+}
+
+fn Model.parents_first(self) -> List<Text> {
+  orders = @orders()
+  orders.keys().sorted_by(table => orders[table].size)
+}
+
+// This is the way to rearrange several tables that README.md gives.
+test "any hierarchy can become any other, if it's cleared upward and relinked downward" (
+  seed: u64,
+) {
+  var rng = random.new(seed), pair = random_pair(edit rng)
+  goal = random_pair(edit rng).model
+  for table in pair.model.parents_first().reversed() {
+    expect pair.declare(table, [], is_new: false) is none
+  }
+
+  for table in goal.parents_first() {
+    expect pair.declare(table, goal.parents[table], is_new: false) is none
+  }
+
+  expect pair.model.parents == goal.parents
+  pair.compare()
+}
