@@ -28,6 +28,7 @@
 - Any text is a table's name, even an empty one, and names are compared byte for byte.
 - If an edit would break several tables, the refusal names one, whose parents would all still have
   orders. Its demands quote those orders as they would be after the edit.
+- A refused `set` drops the value that it was given, even one that can't be copied.
 - An entry overrides an inherited one even if their values are equal.
 - Adding or removing a definition forgets every remembered lookup of that key. An accepted
   `set_parents` or `remove_table` forgets them all. Replacing a value or adding a table forgets none.

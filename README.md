@@ -73,6 +73,15 @@ square of its depth. On one machine, bench/main.stet added 100,000 tables in 0.1
 5,000 in 0.6 s, with a peak of 310 MB while that chain was reordered. A remembered lookup through it
 took 30 ns.
 
+Three things cost more:
+- **Linking children before their parents,** since each `set_parents` reorders all that's below it.
+  A chain of 1,000 took 7 s that way, and twice as many take eight times as long. When you load a
+  hierarchy, do parents first.
+- **Thousands of parents for one table.** The time grows with the square of their number: 0.15 s for
+  5,000, and 9 s for 40,000.
+- **`overrides` in a deep hierarchy,** since it walks the order for each of the table's own keys.
+  With 100,000 keys, it took 0.2 s at a depth of 100, and 10 s at 5,000.
+
 ## What's proved
 **Orders**
 - After any edits, each table's order is the C3 merge of its parents' orders and its list of parents,
