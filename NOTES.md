@@ -1,13 +1,7 @@
 # Notes
 
 ## Open questions
-- The spec doesn't say what removing a table does to its children. Removal is refused while it has
-  any, so that no table loses entries unnoticed.
-- "The entries a table overrides" is read as the inherited definitions that the table's own entries
-  hide. Where one parent's entry hides another parent's, the child overrides nothing.
-- Should several tables be able to change parents in one checked edit? Today each edit is checked by
-  itself, so a swap in two tables that share a descendant takes the steps in README.md. If the goal
-  turns out to clash, the caller is left partway, unless they worked on a copy.
+None.
 
 ## Rules that must always hold
 1. A table comes before its parents, and its parents stay in the order that I declared.
@@ -23,13 +17,24 @@
 8. An accepted change touches only what I asked it to, and the orders that follow from that. No other
    table, list of parents or entry is lost or altered.
 9. A removed table's entries are freed, and never show up in a later table.
+10. A batch applies whole or not at all, and is refused only for a true reason: a bad step, or a fault
+    in the final hierarchy.
+11. After a batch, every order and lookup, remembered or not, is what I'd get by building the final
+    hierarchy from scratch.
+12. A table that a batch's report doesn't list answers every lookup as before.
 
 ## Other rules
 - Any text is a table's name, even an empty one, and names are compared byte for byte.
 - If an edit would break several tables, the refusal names one, whose parents would all still have
   orders. Its demands quote those orders as they would be after the edit.
-- A refused `set` drops the value that it was given, even one that can't be copied.
+- A refused `set` or `apply_batch` drops the values that it was given, even those that can't be
+  copied. `check_batch` drops none.
+- A step that's bad in two ways is refused for its table's name, and not for its repeated parent.
+- A step that unsets a key which isn't there still counts for the report, so the table and its
+  descendants are listed as changed.
 - An entry overrides an inherited one even if their values are equal.
 - Adding or removing a definition forgets every remembered lookup of that key. An accepted
   `set_parents` or `remove_table` forgets them all. Replacing a value or adding a table forgets none.
+- An accepted batch forgets them all if it removes a table or leaves one with other parents.
+  Otherwise it forgets just what its `set` and `unset` steps would singly.
 - Only lookups that find something are remembered, and `find_next` never is.
