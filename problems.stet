@@ -25,6 +25,12 @@ pub type Source = parents_of(Text) | order_of(Text)
 // A next lookup was to start after a table that `table` doesn't inherit from.
 pub data NotInOrder { table: Text, after: Text }
 
+// Why a batch was refused. It's apart from Problem, which callers may match case by case.
+pub type BatchProblem = bad_step(BadStep)
+
+// `position` counts from 1. `problem` is `:name_taken`, `:unknown_table` or `:repeated_parent`.
+pub data BadStep { position: Int, problem: Problem }
+
 Problem is Shown {
   fn text(self) -> Text {
     match self {
@@ -35,6 +41,14 @@ Problem is Shown {
       :clash(clash) => "{clash}"
       :has_children(names) => "the table is still a parent of {names.join(", ")}"
       :not_in_order(asked) => "{asked.table} doesn't inherit from {asked.after}"
+    }
+  }
+}
+
+BatchProblem is Shown {
+  fn text(self) -> Text {
+    match self {
+      :bad_step(bad) => "step {bad.position}: {bad.problem}"
     }
   }
 }
