@@ -1,9 +1,10 @@
 // The tables' names, parents and C3 orders. It knows nothing of their entries.
 
-part refusals, proofs/ancestry, proofs/refusals
+part revisions, refusals, proofs/ancestry, proofs/refusals
 
 import ./c3
-import ./problems { Clash, Demand, Problem }
+import ./problems { BatchProblem, Clash, Demand, MissingParent, Problem }
+import ./sorting
 
 // Stands for a table. An id is never reused.
 pub type Id = Int
@@ -210,7 +211,7 @@ fn Ancestry.family(self, id: Id) -> List<Id> {
   proved require @holds(id)
   claim is_family(@nodes, id, result)
 
-  found = descendants(@nodes, @children, id)
+  found = descendants(@nodes, @children, Set.of([id]))
   var family = found.keys()
   prove every table: Id { family.has(table) == found.has(table) }
 
@@ -225,19 +226,24 @@ fn Ancestry.family(self, id: Id) -> List<Id> {
   family
 }
 
-fn descendants(nodes: Map<Id, Node>, children: Map<Id, Set<Id>>, id: Id) -> Set<Id> {
-  proved require is_ordered(nodes) and is_linked(nodes, children) and nodes.has(id)
-  claim result.has(id)
-  claim every table in result { nodes.has(table) and nodes[table].order.has(id) }
+// Returns the roots, and all that inherit from any of them.
+fn descendants(nodes: Map<Id, Node>, children: Map<Id, Set<Id>>, roots: Set<Id>) -> Set<Id> {
+  proved require is_ordered(nodes) and is_linked(nodes, children)
+  proved require every root in roots { nodes.has(root) }
+  claim every root in roots { result.has(root) }
+  claim every table in result { inherits_from_any(nodes, table, roots) }
   claim every table in result {
     every child in children[table] { result.has(child) }
   }
 
-  var found = Set.of([id]), at = 0
-  proof follows_parents(nodes, id)
+  var found = copy roots, at = 0
+  prove every root in roots { inherits_from_any(nodes, root, roots) } by {
+    follows_parents(nodes, root)
+  }
+
   while at < found.size {
-    invariant 0 <= at <= found.size and found.has(id)
-    invariant every each in found { nodes.has(each) and nodes[each].order.has(id) }
+    invariant 0 <= at <= found.size and every root in roots { found.has(root) }
+    invariant every each in found { inherits_from_any(nodes, each, roots) }
     invariant every i in 0..at {
       every child in children[found.key_at(i)] { found.has(child) }
     }
@@ -246,7 +252,7 @@ fn descendants(nodes: Map<Id, Node>, children: Map<Id, Set<Id>>, id: Id) -> Set<
     decreases nodes.size - at
 
     table = found.key_at(at)
-    prove every child in children[table] { nodes.has(child) and nodes[child].order.has(id) } by {
+    prove every child in children[table] { inherits_from_any(nodes, child, roots) } by {
       follows_parents(nodes, child)
     }
 
@@ -316,7 +322,7 @@ fn Ancestry.parent_ids(self, names: [Str]) -> List<Id> fails Problem {
 // of a parent's present one.
 fn linearize(nodes: Map<Id, Node>, planned: Map<Id, List<Id>>, id: Id, parents: [Id]) -> List<Id>
     fails c3.Deadlock {
-  proved require every parent in parents { nodes.has(parent) }
+  proved require every parent in parents { planned.has(parent) or nodes.has(parent) }
   claim if succeeds {
     is_linearization(id, planned_lists(nodes, planned, parents), result)
   }
@@ -375,11 +381,15 @@ fn Ancestry.explain(
   proved require @holds_lists(planned_lists(@nodes, planned, parents))
   claim result.table == table and @is_circle(result, parents, planned)
 
+  name_clash(deadlock, table, parents, id => @name(id))
+}
+
+fn name_clash(deadlock: c3.Deadlock, table: Str, parents: [Id], name: fn(Id) -> Text) -> Clash {
   demands = deadlock.demands.map(demand => Demand {
-    first: @name(demand.first),
-    second: @name(demand.second),
+    first: name(demand.first),
+    second: name(demand.second),
     source: if parents.get(demand.list) is some(parent) {
-      :order_of(@name(parent))
+      :order_of(name(parent))
     } else {
       :parents_of(table)
     },
@@ -494,6 +504,10 @@ spec fn is_linked(nodes: Map<Id, Node>, children: Map<Id, Set<Id>>) -> Bool {
       is_child(children, parent, child) == (nodes.has(child) and nodes[child].parents.has(parent))
     }
   }
+}
+
+spec fn inherits_from_any(nodes: Map<Id, Node>, table: Id, roots: Set<Id>) -> Bool {
+  nodes.has(table) and any root in roots { nodes[table].order.has(root) }
 }
 
 spec fn is_child(children: Map<Id, Set<Id>>, parent: Id, child: Id) -> Bool {

@@ -1,5 +1,5 @@
 // A list of edits, and what they add up to. Parents are only names here.
-import ./ancestry { Ancestry }
+import ./ancestry { Ancestry, Declared }
 import ./problems { BadStep, BatchProblem, Problem }
 
 // Edits that a hierarchy checks or applies as one. Nothing is judged until then.
@@ -15,7 +15,7 @@ pub type Step<K: Key + Copy + Owned, V: Owned> =
 
 pub data Outline {
   // The last parents of each table that a step added or gave parents, or none if it was removed.
-  declared: Map<Text, List<Text>?>,
+  declared: Declared,
   // The tables that a step added, set an entry in or unset one in.
   touched: Set<Text>,
 }
@@ -45,7 +45,7 @@ pub fn Batch.unset(edit self, table: Str, key: K) { @steps.push(:unset(table, ke
 // Follows the steps from this ancestry, and fails at the first bad one.
 pub fn outline<K: Key + Copy + Owned, V: Owned>(batch: Batch<K, V>, ancestry: Ancestry) -> Outline
     fails BatchProblem {
-  var declared = Map<Text, List<Text>?>(), touched = Set<Text>()
+  var declared = Declared(), touched = Set<Text>()
   for at, step in batch.steps {
     table = step.table()
     exists = if declared.get(table) is some(parents) {

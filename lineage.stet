@@ -6,15 +6,22 @@ pub module
 must terminate
 
 import ./ancestry { Ancestry, Id }
+import ./batch
 import ./entries { Entries }
 import ./memo { Memo }
 import ./problems
+
+pub type Batch<K: Key + Copy + Owned, V: Owned> = batch.Batch<K, V>
+pub type Report = ancestry.Report
 
 pub type Problem = problems.Problem
 pub type Clash = problems.Clash
 pub type Demand = problems.Demand
 pub type Source = problems.Source
 pub type NotInOrder = problems.NotInOrder
+pub type BatchProblem = problems.BatchProblem
+pub type BadStep = problems.BadStep
+pub type MissingParent = problems.MissingParent
 
 // A set of named tables, each of which maps keys of type K to values of type V.
 //
@@ -125,6 +132,12 @@ pub fn Hierarchy.remove_table(edit self, table: Str) fails Problem {
   @ancestry.remove(id)
   @entries.remove_table(id)
   @memo = Memo.new()
+}
+
+// Returns the report that applying the batch now would give, or fails as that would.
+pub fn Hierarchy.check_batch(self, edits: Batch<K, V>) -> Report fails BatchProblem {
+  outline = batch.outline(edits, @ancestry)
+  @ancestry.report(@ancestry.revise(outline.declared), outline.touched)
 }
 
 pub fn Hierarchy.has_table(self, table: Str) -> Bool {

@@ -26,10 +26,17 @@ pub type Source = parents_of(Text) | order_of(Text)
 pub data NotInOrder { table: Text, after: Text }
 
 // Why a batch was refused. It's apart from Problem, which callers may match case by case.
-pub type BatchProblem = bad_step(BadStep)
+pub type BatchProblem =
+  | bad_step(BadStep)
+  // The rest describe the final hierarchy. A cycle's path reads as it does in a Problem.
+  | missing_parent(MissingParent)
+  | cycle(List<Text>)
+  | clash(Clash)
 
 // `position` counts from 1. `problem` is `:name_taken`, `:unknown_table` or `:repeated_parent`.
 pub data BadStep { position: Int, problem: Problem }
+
+pub data MissingParent { table: Text, parent: Text }
 
 Problem is Shown {
   fn text(self) -> Text {
@@ -49,6 +56,9 @@ BatchProblem is Shown {
   fn text(self) -> Text {
     match self {
       :bad_step(bad) => "step {bad.position}: {bad.problem}"
+      :missing_parent(missing) => "{missing.table} lists {missing.parent}, which doesn't exist"
+      :cycle(path) => "{Problem.cycle(path)}"
+      :clash(clash) => "{clash}"
     }
   }
 }
