@@ -6,7 +6,8 @@ import ./c3
 import ./problems { BatchProblem, Clash, Demand, MissingParent, Problem }
 import ./sorting
 
-// Stands for a table. An id is never reused.
+// Stands for a table. An id is never reused, except by a batch that removes a name and adds it
+// again.
 pub type Id = Int
 
 // `order` has the table itself, and then its ancestors.

@@ -72,7 +72,11 @@ pub fn outline<K: Key + Copy + Owned, V: Owned>(batch: Batch<K, V>, ancestry: An
   Outline { declared, touched }
 }
 
-fn Step.table(self) -> Str {
+pub fn into_steps<K: Key + Copy + Owned, V: Owned>(take batch: Batch<K, V>) -> List<Step<K, V>> {
+  take batch.steps
+}
+
+pub fn Step.table(self) -> Str {
   match self {
     :add_table(table, _) | :set_parents(table, _) | :remove_table(table) => table
     :set(table, _, _) | :unset(table, _) => table

@@ -6,7 +6,7 @@ pub module
 must terminate
 
 import ./ancestry { Ancestry, Id }
-import ./batch
+import ./batch { Step }
 import ./entries { Entries }
 import ./memo { Memo }
 import ./problems
@@ -132,6 +132,21 @@ pub fn Hierarchy.remove_table(edit self, table: Str) fails Problem {
   @ancestry.remove(id)
   @entries.remove_table(id)
   @memo = Memo.new()
+}
+
+// Takes all of a batch's steps, or none. Only the hierarchy that they end in has to be consistent.
+pub fn Hierarchy.apply_batch(edit self, take edits: Batch<K, V>) -> ignorable Report
+    fails BatchProblem {
+  outline = batch.outline(edits, @ancestry)
+  revision = @ancestry.revise(outline.declared)
+  report = @ancestry.report(revision, outline.touched)
+
+  // Nothing can fail from here on.
+  if not revision.only_adds() { @memo = Memo.new() }
+  for id in revision.removed() { @entries.remove_table(id) }
+  @ancestry.commit(revision)
+  for step in take batch.into_steps(edits) { @edit_entries(step) }
+  report
 }
 
 // Returns the report that applying the batch now would give, or fails as that would.
@@ -361,6 +376,23 @@ pub fn Hierarchy.forget_lookups(edit self) {
   claim identical(@ancestry, old @ancestry) and identical(@entries, old @entries)
 
   @memo = Memo.new()
+}
+
+// Does to the entries what a batch's step does, once the batch's tables are in place.
+fn Hierarchy.edit_entries(edit self, take step: Step<K, V>) {
+  // If the table isn't there, the batch removes it, with all that was set in it.
+  id = @ancestry.id(step.table()) catch _ { return }
+  match take step {
+    :set(_, key, value) => if @entries.put(id, key, value) is none { @memo.forget_key(key) }
+    :unset(_, key) => if @entries.remove(id, key) is not none { @memo.forget_key(key) }
+
+    // A later step adds the table again, with the same id.
+    :remove_table(_) => {
+      @entries.remove_table(id)
+      @memo = Memo.new()
+    }
+    :add_table(_, _) | :set_parents(_, _) => {}
+  }
 }
 
 // Returns the table that a lookup finds the key in, and remembers it.

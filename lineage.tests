@@ -314,6 +314,18 @@ test "a removed table's entries are freed" {
   expect tables.entries == Tables.new().entries
 }
 
+test "a batch frees the entries of the tables that it removes, even those that it set" {
+  var tables = sized_diamond(), edits = Batch<Text, Int>.new()
+  edits.add_table("draft")
+  for table in ["draft", "base", "left", "right", "both"] {
+    edits.set(table, "color", 1)
+    edits.remove_table(table)
+  }
+
+  tables.apply_batch(edits)
+  expect tables.entries == Tables.new().entries
+}
+
 test "a remembered lookup follows edits to entries" {
   var tables = diamond()
   expect tables.get("both", "size") is none

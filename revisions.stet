@@ -48,10 +48,22 @@ pub fn Ancestry.report(self, revision: Revision, touched: Set<Text>) -> Report {
 
   Report {
     added: layout.ids.keys().filter(name => not @has(name)).sorted(),
-    removed: @names(layout.stale.keys().filter(id => layout.removes(id))).sorted(),
+    removed: @names(revision.removed()).sorted(),
     changed: @names(changed.keys().filter(id => not layout.removes(id))).sorted(),
   }
 }
+
+pub fn Ancestry.commit(edit self, take revision: Revision) {
+  Revision { layout, orders } = take revision
+  relink(edit @children, @nodes, layout)
+  replace_ids(edit @ids, @nodes, layout)
+  replace_nodes(edit @nodes, layout, orders)
+  @next_id = layout.next_id
+}
+
+pub fn Revision.only_adds(self) -> Bool { @layout.stale.is_empty() }
+
+pub fn Revision.removed(self) -> List<Id> { @layout.stale.keys().filter(id => @layout.removes(id)) }
 
 fn Layout.removes(self, id: Id) -> Bool { @stale.has(id) and not @names.has(id) }
 
@@ -103,6 +115,27 @@ fn Ancestry.order_all(self, layout: Layout, sorted: [Id]) -> Map<Id, List<Id>> f
   }
 
   orders
+}
+
+fn relink(edit children: Map<Id, Set<Id>>, nodes: Map<Id, Node>, layout: Layout) {
+  for id in layout.stale { unlink(edit children, id, nodes[id].parents) }
+  for id in layout.stale { children.swap_remove(id) }
+  for id, _ in layout.parents { children[id] = Set() }
+  for id, parents in layout.parents { link(edit children, id, parents) }
+}
+
+fn replace_ids(edit ids: Map<Text, Id>, nodes: Map<Id, Node>, layout: Layout) {
+  for id in layout.stale { ids.swap_remove(nodes[id].name) }
+  for name, id in layout.ids { ids[name] = id }
+}
+
+// The orders are moved, since a deep hierarchy's take most of its memory.
+fn replace_nodes(edit nodes: Map<Id, Node>, layout: Layout, take orders: Map<Id, List<Id>>) {
+  for id in layout.stale { nodes.swap_remove(id) }
+  for id, name in layout.names {
+    order = orders.swap_remove(id) else panic("each table that's built has an order")
+    nodes[id] = Node { name, parents: layout.parents[id], order }
+  }
 }
 
 fn Ancestry.id_after(self, stale: Set<Id>, built: Map<Text, Id>, name: Str) -> Id? {

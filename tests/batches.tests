@@ -1,16 +1,22 @@
 // Batches, as a caller sees them.
-import lineage { Batch, Clash, Demand, Hierarchy, MissingParent, Report }
+import lineage { BadStep, Batch, Clash, Demand, Hierarchy, MissingParent, Report }
 
 type Themes = Hierarchy<Text, Text>
 type Edits = Batch<Text, Text>
 
+fn night_edits() -> Edits {
+  var edits = Edits.new()
+  edits.add_table("night", ["dark", "contrast"])
+  for table in ["dark", "contrast"] { edits.add_table(table, ["base"]) }
+  edits.add_table("base")
+  edits.set("base", "text", "charcoal")
+  edits.set("contrast", "text", "yellow")
+  edits
+}
+
 fn night_themes() -> Themes {
   var themes = Themes.new()
-  themes.add_table("base")
-  for table in ["dark", "contrast"] { themes.add_table(table, ["base"]) }
-  themes.add_table("night", ["dark", "contrast"])
-  themes.set("base", "text", "charcoal")
-  themes.set("contrast", "text", "yellow")
+  themes.apply_batch(night_edits())
   themes
 }
 
@@ -22,8 +28,147 @@ fn refusal(themes: Themes, edits: Edits) -> Text? {
   none
 }
 
+test "children can be added before their parents" {
+  var themes = Themes.new()
+  expect themes.apply_batch(night_edits())
+    == Report { added: ["base", "contrast", "dark", "night"], removed: [], changed: [] }
+
+  expect themes.order("night") == ["night", "dark", "contrast", "base"]
+  expect themes.get("night", "text") == "yellow"
+}
+
+test "changes that are only consistent together are accepted together" {
+  var themes = Themes.new(), edits = Edits.new()
+  for table in ["x", "m", "y"] { themes.add_table(table) }
+  for table in ["a", "b"] { themes.add_table(table, ["x", "m", "y"]) }
+  themes.add_table("c", ["a", "b"])
+  edits.set_parents("a", ["y", "m", "x"])
+  expect themes.apply_batch(edits) fails :clash(Clash { table: "c", .. })
+  edits.set_parents("b", ["y", "m", "x"])
+  expect themes.apply_batch(edits) == only_changed(["a", "b", "c"])
+  expect themes.order("c") == ["c", "a", "b", "y", "m", "x"]
+}
+
+test "a missing parent refuses the whole batch, and nothing is forgotten" {
+  var themes = night_themes(), edits = Edits.new()
+  expect themes.get("night", "text") == "yellow"
+  edits.set("dark", "text", "white")
+  edits.add_table("print", ["paper"])
+  expect themes.apply_batch(edits) fails :missing_parent(MissingParent {
+    table: "print",
+    parent: "paper",
+  })
+
+  expect not themes.has_table("print") and themes.remembered_count() == 1
+  expect themes.get("night", "text") == "yellow"
+}
+
+test "a table can't be edited before it's added" {
+  var themes = night_themes(), edits = Edits.new()
+  edits.set("dark", "text", "white")
+  edits.set("print", "text", "black")
+  edits.add_table("print")
+  expect themes.apply_batch(edits) fails :bad_step(BadStep {
+    position: 2,
+    problem: :unknown_table("print"),
+  })
+
+  expect themes.get("night", "text") == "yellow"
+}
+
+test "a table that's removed and added again starts empty, and keeps its children" {
+  var themes = night_themes(), edits = Edits.new()
+  expect themes.get("night", "text") == "yellow"
+  edits.remove_table("contrast")
+  edits.add_table("contrast", ["base"])
+  edits.set("contrast", "border", "thick")
+  expect themes.apply_batch(edits) == only_changed(["contrast", "night"])
+  expect themes.order("night") == ["night", "dark", "contrast", "base"]
+  expect themes.get("night", "text") == "charcoal" and themes.get("night", "border") == "thick"
+}
+
+test "a parent can be removed before its children, but not without them" {
+  var themes = night_themes(), edits = Edits.new()
+  edits.remove_table("dark")
+  expect themes.apply_batch(edits) fails :missing_parent(MissingParent {
+    table: "night",
+    parent: "dark",
+  })
+
+  edits.remove_table("night")
+  expect themes.apply_batch(edits) == Report { added: [], removed: ["dark", "night"], changed: [] }
+  expect themes.tables() == ["base", "contrast"]
+}
+
+test "a cycle or a clash on the way doesn't matter" {
+  var themes = night_themes(), edits = Edits.new()
+  edits.set_parents("base", ["dark"])
+  expect themes.apply_batch(edits) fails :cycle(["base", "dark", "base"])
+  edits.set_parents("dark", [])
+  expect themes.apply_batch(edits) fails :clash(Clash { table: "night", .. })
+  expect refusal(themes, edits)
+    == "night would have no consistent order: night lists dark before contrast, and "
+      + "contrast's order has contrast before dark"
+
+  edits.set_parents("night", ["contrast"])
+  expect themes.apply_batch(edits) == only_changed(["base", "contrast", "dark", "night"])
+  expect themes.order("night") == ["night", "contrast", "base", "dark"]
+}
+
+test "a check changes nothing, and leaves the batch ready to apply" {
+  var themes = night_themes(), edits = Edits.new()
+  edits.unset("contrast", "text")
+  expect themes.check_batch(edits) == only_changed(["contrast", "night"])
+  expect themes.get("night", "text") == "yellow"
+  expect themes.apply_batch(edits) == only_changed(["contrast", "night"])
+  expect themes.get("night", "text") == "charcoal"
+}
+
+test "a batch that passed its check is judged again when it's applied" {
+  var themes = night_themes(), edits = Edits.new()
+  edits.remove_table("night")
+  expect themes.check_batch(edits).removed == ["night"]
+  themes.add_table("midnight", ["night"])
+  expect themes.apply_batch(edits) fails :missing_parent(MissingParent {
+    table: "midnight",
+    parent: "night",
+  })
+}
+
+test "a batch forgets only the lookups that its steps would singly" {
+  var themes = night_themes(), edits = Edits.new()
+  themes.set("base", "border", "thin")
+  for key in ["text", "border"] { themes.remember("night", key) }
+  edits.add_table("midnight", ["night"])
+  edits.set("contrast", "text", "lime")
+  edits.unset("dark", "text")
+  edits.set_parents("dark", ["base"])
+  themes.apply_batch(edits)
+  expect themes.remembered_count() == 2 and themes.get("night", "text") == "lime"
+
+  edits = Edits.new()
+  edits.set("dark", "text", "white")
+  themes.apply_batch(edits)
+  expect themes.remembered_count() == 1 and themes.get("night", "text") == "white"
+}
+
+unique type Ticket { number: Int }
+
+test "a batch can hold values that can't be copied" {
+  var tables = Hierarchy<Int, Ticket>.new(), edits = Batch<Int, Ticket>.new()
+  edits.add_table("child", ["base"])
+  expect tables.check_batch(edits) fails :missing_parent(_)
+  edits.add_table("base")
+  for number in [7, 8] { edits.set("base", 1, Ticket { number }) }
+  checked = tables.check_batch(edits)
+  expect tables.apply_batch(edits) == checked
+  expect tables.find("child", 1)?.value.number == 8
+}
+
 test "an empty batch is accepted, with three empty lists" {
-  expect night_themes().check_batch(Edits.new()) == only_changed([])
+  var themes = night_themes()
+  expect themes.check_batch(Edits.new()) == only_changed([])
+  expect themes.apply_batch(Edits.new()) == only_changed([])
 }
 
 test "a bad step outranks a missing parent, which outranks a cycle, which outranks a clash" {

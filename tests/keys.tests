@@ -1,5 +1,5 @@
 // Passes keys in the forms that a caller has them in.
-import lineage { Hierarchy }
+import lineage { Batch, Hierarchy }
 
 test "a text key can come from a list of literals" {
   var themes = Hierarchy<Text, Text>.new()
@@ -37,4 +37,16 @@ test "every call takes a list key as a slice, and it means the same as the List"
   expect tables.find("child", key)?.value == 2
   expect tables.find_next("child", key, after: "child")?.value == 1
   expect tables.unset("child", key) == 2 and tables.get("child", owned) == 1
+}
+
+test "a batch takes a text key as a Str" (owned: Text) {
+  key: Str = owned
+  var tables = Hierarchy<Text, Int>.new(), edits = Batch<Text, Int>.new()
+  edits.add_table("base")
+  edits.add_table("child", ["base"])
+  edits.set("base", key, 1)
+  edits.set("child", owned, 2)
+  edits.unset("child", key)
+  tables.apply_batch(edits)
+  expect tables.get("child", owned) == 1
 }
