@@ -1,6 +1,6 @@
-// Compares the package with a model that's written from SPEC.md. The model keeps only what was
-// declared, and works everything else out afresh for each question.
-import lineage { Clash, Definition, Hierarchy, Problem }
+// Compares the package with a model that's written from SPEC.md and the ticket for batches. The
+// model keeps only what was declared, and works everything else out afresh for each question.
+import lineage { BadStep, Batch, BatchProblem, Clash, Definition, Hierarchy, Problem, Report }
 import random
 
 type Model { parents: Map<Text, List<Text>> = Map(), values: Map<(Text, Int), Int> = Map() }
@@ -360,4 +360,219 @@ test "any hierarchy can become any other, if it's cleared upward and relinked do
 
   expect pair.model.parents == goal.parents
   pair.compare()
+}
+
+fn table_names(numbers: [Name]) -> List<Text> { numbers.map(n => "t{n}") }
+
+fn Step.table(self) -> Text {
+  match self {
+    :add(name, _) | :reparent(name, _) | :remove(name) => "t{name}"
+    :set(name, _, _) | :unset(name, _) => "t{name}"
+  }
+}
+
+fn batch_of(steps: [Step]) -> Batch<Int, Int> {
+  var edits = Batch<Int, Int>.new()
+  for step in steps {
+    match step {
+      :add(_, parents) => edits.add_table(step.table(), table_names(parents))
+      :reparent(_, parents) => edits.set_parents(step.table(), table_names(parents))
+      :remove(_) => edits.remove_table(step.table())
+      :set(_, key, value) => edits.set(step.table(), key, value)
+      :unset(_, key) => edits.unset(step.table(), key)
+    }
+  }
+
+  edits
+}
+
+// Takes a batch's step, in which parents are only names. If it's bad, it only returns the reason.
+fn Model.take_step(edit self, step: Step) -> Problem? {
+  table = step.table()
+  if step is :add(_, _) and @parents.has(table) { return :name_taken(table) }
+  if step is not :add(_, _) and not @parents.has(table) { return :unknown_table(table) }
+  match step {
+    :add(_, parents) | :reparent(_, parents) => {
+      for at, parent in parents {
+        if parents[..at].has(parent) { return :repeated_parent("t{parent}") }
+      }
+
+      @parents[table] = table_names(parents)
+    }
+    :remove(_) => {
+      @parents.swap_remove(table)
+      @values.retain((place, _) => place.0 != table)
+    }
+    :set(_, key, value) => @values[(table, key)] = value
+    :unset(_, key) => @values.swap_remove((table, key))
+  }
+
+  none
+}
+
+// Returns the first kind of fault that the hierarchy has.
+fn Model.fault(self) -> Str? {
+  if @parents.any((_, parents) => parents.any(parent => not @parents.has(parent))) {
+    return "missing"
+  }
+
+  if @parents.any((table, parents) => parents.any(parent => @reaches(parent, table))) {
+    return "cycle"
+  }
+
+  if @orders().size < @parents.size { "clash" } else { none }
+}
+
+fn check_fault(goal: Model, problem: BatchProblem) {
+  match problem {
+    :bad_step(_) => panic("no step is bad")
+    :missing_parent(missing) => {
+      expect goal.fault() == "missing" and not goal.parents.has(missing.parent)
+      expect goal.parents[missing.table].has(missing.parent)
+    }
+    :cycle(path) => {
+      expect goal.fault() == "cycle"
+      check_reason(goal, path[0], :cycle(path))
+    }
+    :clash(clash) => {
+      expect goal.fault() == "clash"
+      check_clash(goal, clash)
+    }
+  }
+}
+
+fn expected_report(before: Model, after: Model, steps: [Step]) -> Report {
+  touched = steps.filter(step => step is :add(_, _) | :set(_, _, _) | :unset(_, _))
+  old_orders = before.orders()
+  new_orders = after.orders()
+  changed = new_orders.filter((table, order) => {
+    old_orders.has(table)
+      and (order != old_orders[table] or touched.any(step => order.has(step.table())))
+  })
+
+  Report {
+    added: new_orders.keys().filter(table => not old_orders.has(table)).sorted(),
+    removed: old_orders.keys().filter(table => not new_orders.has(table)).sorted(),
+    changed: changed.keys().sorted(),
+  }
+}
+
+// Counts the lookups that are remembered now, and that NOTES.md says the steps leave remembered.
+fn Pair.lookups_kept(self, steps: [Step]) -> Int {
+  var model = copy @model, forgotten = Set<Int>()
+  for step in steps {
+    match step {
+      :remove(_) => return 0
+      :set(_, key, _) => if not model.values.has((step.table(), key)) { forgotten.add(key) }
+      :unset(_, key) => if model.values.has((step.table(), key)) { forgotten.add(key) }
+      :add(_, _) | :reparent(_, _) => {}
+    }
+
+    _ = model.take_step(step)
+  }
+
+  if @model.parents.any((table, parents) => model.parents[table] != parents) { return 0 }
+  @tables.tables().sum(table => @tables.keys(table).count(key => not forgotten.has(key)))
+}
+
+type Verdict = accepted(Report) | refused(BatchProblem)
+
+fn verdict(judge: fn() -> Report fails BatchProblem) -> Verdict {
+  :accepted(judge() catch problem { return :refused(problem) })
+}
+
+// Checks and applies a batch in both, and returns the kind of outcome. Every lookup is remembered
+// beforehand, as long as `compare` was the last call.
+fn Pair.apply_batch(edit self, steps: [Step]) -> Text {
+  before = copy self
+  checked = verdict(() => @tables.check_batch(batch_of(steps)))
+  applied = verdict(() => @tables.apply_batch(batch_of(steps)))
+  expect applied == checked
+  if applied is :refused(_) { expect @tables == before.tables }
+
+  var goal = copy @model
+  for at, step in steps {
+    if goal.take_step(step) is some(problem) {
+      expect applied == :refused(:bad_step(BadStep { position: at + 1, problem }))
+      return kind(problem)
+    }
+  }
+
+  match applied {
+    :refused(problem) => check_fault(goal, problem)
+    :accepted(report) => {
+      expect goal.fault() is none and report == expected_report(@model, goal, steps)
+      expect @tables.remembered_count() >= before.lookups_kept(steps)
+      for table in @tables.tables() {
+        if (report.added + report.changed).has(table) { continue }
+        for key in 0..key_count {
+          expect @tables.find(table, key).map(found => owned(found))
+            == before.tables.find(table, key).map(found => owned(found))
+        }
+      }
+
+      @model = copy goal
+    }
+  }
+
+  @compare()
+  goal.fault() else "accepted"
+}
+
+test "it agrees with the model after every batch" (seed: u64, batches: List<List<Step>>) {
+  var rng = random.new(seed), pair = random_pair(edit rng)
+  pair.compare()
+  for steps in batches { _ = pair.apply_batch(steps) }
+}
+
+// Most bad steps are left out, or few batches would get as far as their final hierarchy.
+fn random_steps(edit rng: random.Rng, take model: Model) -> List<Step> {
+  var steps = List<Step>()
+  for _ in 0..rng.below(12) {
+    step = random_step(edit rng)
+    if model.take_step(step) is not none and rng.below(20) > 0 { continue }
+    steps.push(step)
+    if step is :remove(name) and rng.below(2) == 0 {
+      steps.push(:add(name, []))
+      _ = model.take_step(:add(name, []))
+    }
+  }
+
+  steps
+}
+
+test "it agrees with the model on a long walk of batches and single edits" {
+  set_time_limit(120s)
+  var rng = random.new(1), pair = Pair {}, met = Map<Text, Int>()
+  for _ in 0..3000 {
+    met.increment(pair.apply_batch(random_steps(edit rng, pair.model)))
+    _ = pair.apply(random_step(edit rng))
+    pair.compare()
+  }
+
+  for outcome in ["accepted", "unknown", "taken", "repeated", "missing", "cycle", "clash"] {
+    expect met[outcome] >= 10
+  }
+}
+
+test "one batch can turn any hierarchy into any other, whatever order its tables come in" (
+  seed: u64,
+) {
+  var rng = random.new(seed), pair = random_pair(edit rng), steps = List<Step>()
+  goal = random_pair(edit rng).model
+  var names = List<Name>.filled_by(table_count, n => n)
+  rng.shuffle(edit names)
+  for name in names {
+    parents = goal.parents["t{name}"].map(
+      parent => names.first_where(n => "t{n}" == parent) else panic("it's a table")
+    )
+    if rng.below(2) == 0 {
+      steps.push(:reparent(name, parents))
+    } else {
+      steps.extend([:remove(name), :add(name, parents)])
+    }
+  }
+
+  pair.compare()
+  expect pair.apply_batch(steps) == "accepted" and pair.model.parents == goal.parents
 }
