@@ -1,9 +1,10 @@
 // Times the package on large hierarchies of several shapes.
-import lineage { Hierarchy }
+import lineage { Batch, BatchProblem, Hierarchy, Problem }
 
 type Tables = Hierarchy<Int, Int>
+type Edits = Batch<Int, Int>
 
-fn timed(label: Str, work: fn() fails lineage.Problem) {
+fn timed(label: Str, work: fn() fails Problem | BatchProblem) {
   start = Clock.monotonic()
   work()
   Console.print("{label}: {(Clock.monotonic() - start).ms()} ms")
@@ -68,8 +69,49 @@ fn many_parents() {
   timed("add a table of 5,000 parents", () => tables.add_table("all", parents))
 }
 
+// Each table has its parents, and comes after them.
+fn load(shape: Str, take declared: List<(Text, List<Text>)>) {
+  for direction in ["parents", "children"] {
+    var tables = Tables.new()
+    timed("load {shape} in a batch, {direction} first", () => {
+      var edits = Edits.new()
+      for (table, parents) in declared { edits.add_table(table, parents) }
+      tables.apply_batch(edits)
+    })
+
+    timed("then apply 100,000 batches of two steps", () => {
+      for _ in 0..100_000 {
+        var edits = Edits.new()
+        if tables.has_table("extra") { edits.remove_table("extra") }
+        edits.add_table("extra")
+        tables.apply_batch(edits)
+      }
+    })
+
+    declared.reverse()
+  }
+}
+
+fn batches() {
+  var items: List<(Text, List<Text>)> = [("root", [])]
+  var chain: List<(Text, List<Text>)> = [("link 0", [])]
+  for n in 0..100 {
+    items.extend([("kind {n}", ["root"]), ("trait {n}", ["root"])])
+  }
+
+  for n in 0..100_000 {
+    items.push(("item {n}", ["kind {n % 100}", "trait {n / 1000}"]))
+  }
+
+  load("100,000 tables", items)
+
+  for n in 1..5000 { chain.push(("link {n}", ["link {n - 1}"])) }
+  load("a chain of 5,000", chain)
+}
+
 fn main() {
   many_tables()
   deep_chain()
   many_parents()
+  batches()
 }

@@ -1,8 +1,9 @@
 // Checks the built package's answers at the sizes that README.md quotes, and that its work doesn't
 // grow with parts of the hierarchy that a call shouldn't visit.
-import lineage { Hierarchy, Problem }
+import lineage { Batch, BatchProblem, Hierarchy, Problem }
 
 type Tables = Hierarchy<Int, Int>
+type Edits = Batch<Int, Int>
 
 fn check(what: Str, holds: Bool) {
   if not holds { panic("it isn't true that {what}") }
@@ -10,7 +11,7 @@ fn check(what: Str, holds: Bool) {
 
 // Each run of calls takes about a second at most. If each call visited every table, it would take
 // minutes, so this limit leaves room for a slow machine.
-fn repeat_quickly(what: Str, count: Int, call: fn(Int) fails Problem) {
+fn repeat_quickly(what: Str, count: Int, call: fn(Int) fails Problem | BatchProblem) {
   start = Clock.monotonic()
   for n in 0..count {
     call(n)
@@ -50,7 +51,49 @@ fn deep_chain() {
   })
 }
 
+fn many_tables_in_batches() {
+  var tables = Tables.new(), edits = Edits.new()
+  for n in 0..100_000 { edits.add_table("{n}", ["base {n % 300}"]) }
+  for n in 0..300 { edits.add_table("base {n}", ["root"]) }
+  edits.add_table("root")
+  edits.set("root", 1, 7)
+  repeat_quickly(
+    "loads",
+    1,
+    _ => check("all are added", tables.apply_batch(edits).added.size == 100_301),
+  )
+  for n in 0..100_000 { check("{n} inherits", tables.get("{n}", 1) == 7) }
+
+  repeat_quickly("small batches", 100_000, n => {
+    var reload = Edits.new()
+    reload.set_parents("root", [])  // This is as it was, so it affects none of the descendants.
+    reload.remove_table("{n}")
+    reload.add_table("{n}", ["base {(n + 1) % 300}"])
+    reload.set("{n}", 2, n)
+    check("only {n} would change", tables.check_batch(reload).changed == ["{n}"])
+    check("only {n} changes", tables.apply_batch(reload).changed == ["{n}"])
+  })
+}
+
+fn deep_chain_in_a_batch() {
+  var tables = Tables.new(), edits = Edits.new()
+  for n in reverse 1..5000 { edits.add_table("{n}", ["{n - 1}"]) }
+  edits.add_table("0")
+  repeat_quickly("loads of a chain", 1, _ => { tables.apply_batch(edits) })
+  check("the chain is loaded", tables.order("4999").size == 5000)
+
+  // None of these needs the chain's orders to be worked out again.
+  repeat_quickly("batches of entries", 300, n => {
+    var entry = Edits.new()
+    entry.set("0", 1, n)
+    check("the whole chain changes", tables.apply_batch(entry).changed.size == 5000)
+    check("its end inherits the value", tables.get("4999", 1) == n)
+  })
+}
+
 fn main() {
   many_tables()
   deep_chain()
+  many_tables_in_batches()
+  deep_chain_in_a_batch()
 }
