@@ -1,6 +1,6 @@
 // The tables' names, parents and C3 orders. It knows nothing of their entries.
 
-part revisions, refusals, proofs/ancestry, proofs/refusals
+part revisions, refusals, outcomes, proofs/ancestry, proofs/refusals, proofs/revisions
 
 import ./c3
 import ./problems { BatchProblem, Clash, Demand, MissingParent, Problem }
@@ -242,6 +242,7 @@ fn descendants(nodes: Map<Id, Node>, children: Map<Id, Set<Id>>, roots: Set<Id>)
     follows_parents(nodes, root)
   }
 
+  proof subset_is_no_larger(found, nodes)
   while at < found.size {
     invariant 0 <= at <= found.size and every root in roots { found.has(root) }
     invariant every each in found { inherits_from_any(nodes, each, roots) }

@@ -13,90 +13,101 @@ pub data Report {
   changed: List<Text>,
 }
 
-// A change that's known to leave every table with an order.
-pub type Revision { layout: Layout, orders: Map<Id, List<Id>> }
+// A change to many tables. `parents` and `orders` are those of the tables that it builds.
+pub type Revision { roster: Roster, parents: Map<Id, List<Id>>, orders: Map<Id, List<Id>> }
 
-// The `stale` tables go, and those in `ids`, `names` and `parents` are built. A table that's in
-// both keeps its id, so two orders read the same just when their ids are the same.
-type Layout {
-  stale: Set<Id>,
-  ids: Map<Text, Id>,
-  names: Map<Id, Text>,
-  parents: Map<Id, List<Id>>,
-  next_id: Id,
-}
+// The `stale` tables go, and those in `ids` and `names` are built. A table that's in both keeps its
+// id, so two orders read the same just when their ids are the same.
+type Roster { stale: Set<Id>, ids: Map<Text, Id>, names: Map<Id, Text>, next_id: Id }
 
 // Works out what would follow from these parents. It visits only the tables whose parents change,
 // and their descendants.
 pub fn Ancestry.revise(self, declared: Declared) -> Revision fails BatchProblem {
-  layout = @lay_out(declared)
-  sorted = sorting.parents_first(layout.parents) catch cycle {
-    fail :cycle(cycle.path.map(id => layout.names[id]))
+  claim if succeeds { @can_commit(result) and @reaches(result, declared) }
+  claim if fails problem { @stops_revising(problem, declared) }
+  claim if succeeds and @are_new(declared) { result.only_adds() }
+
+  stale = @stale_tables(declared)
+  wanted = @wanted_parents(declared, stale)
+  roster = @enroll(stale, wanted)
+  proof roster_is_declared(self, roster, wanted, declared)
+
+  // A removed table's children are stale too, so this finds those that still list it.
+  parents = @resolve(roster, wanted) catch missing { fail :missing_parent(missing) }
+  proof parents_are_declared(self, roster, parents, wanted, declared)
+  sorted = sorting.parents_first(parents) catch cycle {
+    path = roster.names_of(cycle.path)
+    proof cycle_is_declared(self, roster, parents, declared, cycle.path, path)
+    fail :cycle(path)
   }
 
-  orders = @order_all(layout, sorted)
-  Revision { layout, orders }
+  orders = @order_all(roster, parents, sorted) catch clash { fail :clash(clash) }
+  Revision { roster, parents, orders }
 }
 
 // `touched` names the tables whose own entries may differ afterwards.
 pub fn Ancestry.report(self, revision: Revision, touched: Set<Text>) -> Report {
-  layout = revision.layout
-
-  // If a table's order stays the same, it holds a touched table afterwards just if it does now.
-  var changed = descendants(@nodes, @children, @ids_among(touched.keys()))
-  changed.add_all(layout.stale.filter(id => revision.orders.get(id) != @nodes[id].order))
+  proved require @can_commit(revision)
+  claim @is_report(result, revision, touched)
 
   Report {
-    added: layout.ids.keys().filter(name => not @has(name)).sorted(),
-    removed: @names(revision.removed()).sorted(),
-    changed: @names(changed.keys().filter(id => not layout.removes(id))).sorted(),
+    added: revision.roster.ids.keys().filter(name => not @has(name)).sorted(),
+    removed: @sorted_names(revision.removed()),
+    changed: @sorted_names(@changed_tables(revision, touched)),
   }
 }
 
 pub fn Ancestry.commit(edit self, take revision: Revision) {
-  Revision { layout, orders } = take revision
-  relink(edit @children, @nodes, layout)
-  replace_ids(edit @ids, @nodes, layout)
-  replace_nodes(edit @nodes, layout, orders)
-  @next_id = layout.next_id
+  proved require @can_commit(revision)
+  claim @is_revised(old self, old revision)
+
+  Revision { roster, parents, orders } = take revision
+  relink(edit @children, @nodes, roster.stale, parents)
+  replace_ids(edit @ids, @nodes, roster)
+  replace_nodes(edit @nodes, roster, parents, orders)
+  @next_id = roster.next_id
+  proof committing_keeps_order(old self, old revision, @nodes)
 }
 
-pub fn Revision.only_adds(self) -> Bool { @layout.stale.is_empty() }
+pub fn Revision.only_adds(self) -> Bool { @roster.stale.is_empty() }
 
-pub fn Revision.removed(self) -> List<Id> { @layout.stale.keys().filter(id => @layout.removes(id)) }
+pub fn Revision.removed(self) -> List<Id> {
+  claim every id: Id { result.has(id) == @removes(id) }
 
-fn Layout.removes(self, id: Id) -> Bool { @stale.has(id) and not @names.has(id) }
+  @roster.stale.keys().filter(id => @removes(id))
+}
 
-// Finds the tables that have to be built, and the ids of their parents.
-fn Ancestry.lay_out(self, declared: Declared) -> Layout fails BatchProblem {
+pub fn Revision.removes(self, id: Id) -> Bool {
+  @roster.stale.has(id) and not @roster.names.has(id)
+}
+
+// Returns the tables that go or get other parents, and their descendants.
+fn Ancestry.stale_tables(self, declared: Declared) -> Set<Id> {
+  claim is_closed(@nodes, result) and @keeps_the_rest(result, declared)
+  claim if @are_new(declared) { result.is_empty() }
+
   moved = declared.keys().filter(name => declared[name] != @parent_names(name))
-  stale = descendants(@nodes, @children, @ids_among(moved))
-  wanted = @wanted_parents(declared, moved + @names(stale.keys()))
-
-  var ids = Map<Text, Id>(), names = Map<Id, Text>(), next_id = @next_id
-  for name, _ in wanted {
-    id = @ids.get(name) else next_id
-    if id == next_id { next_id += 1 }
-    ids[name] = id
-    names[id] = name
-  }
-
-  // A removed table's children are stale too, so this finds those that still list it.
-  var parents = Map<Id, List<Id>>()
-  for table, listed in wanted {
-    parents[ids[table]] = listed.map(parent => {
-      @id_after(stale, ids, parent)
-        else fail BatchProblem.missing_parent(MissingParent { table, parent })
-    })
-  }
-
-  Layout { stale, ids, names, parents, next_id }
+  @descendants_of(moved)
 }
 
-// Returns the parents that these tables are to have, and leaves out the tables that are to go.
-fn Ancestry.wanted_parents(self, declared: Declared, tables: [Text]) -> Map<Text, List<Text>> {
+// Returns the tables that have to be built, with the names of their parents.
+fn Ancestry.wanted_parents(self, declared: Declared, stale: Set<Id>) -> Map<Text, List<Text>> {
+  proved require every id in stale { @holds(id) }
+  claim @are_wanted(result, stale, declared)
+
+  tables = @names(stale.keys()) + declared.keys().filter(name => not @has(name))
+  prove every table: Text {
+    tables.has(table) == if @id_of(table) is some(id) { stale.has(id) } else { declared.has(table) }
+  }
+
   var wanted = Map<Text, List<Text>>()
-  for table in tables {
+  for at, table in tables {
+    invariant every name: Text {
+      wanted.has(name) == (tables[..at].has(name) and @has_with(declared, name))
+    }
+
+    invariant every name, listed in wanted { listed == @parents_with(declared, name) }
+
     parents = if declared.has(table) { declared[table] } else { @parent_names(table) }
     if parents is some(listed) { wanted[table] = listed }
   }
@@ -104,53 +115,375 @@ fn Ancestry.wanted_parents(self, declared: Declared, tables: [Text]) -> Map<Text
   wanted
 }
 
-// `sorted` has the tables to be built, each after its parents.
-fn Ancestry.order_all(self, layout: Layout, sorted: [Id]) -> Map<Id, List<Id>> fails BatchProblem {
-  var orders = Map<Id, List<Id>>()
-  for table in sorted {
-    parents = layout.parents[table]
-    orders[table] = linearize(@nodes, orders, table, parents) catch deadlock {
-      fail :clash(name_clash(deadlock, layout.names[table], parents, id => @name_after(layout, id)))
+// Gives an id to each table that's to be built.
+fn Ancestry.enroll(self, take stale: Set<Id>, wanted: Map<Text, List<Text>>) -> Roster {
+  claim identical(result.stale, old stale)
+    and @is_numbered(result.ids, result.names, result.next_id)
+  claim every name: Text { result.ids.has(name) == wanted.has(name) }
+
+  var ids = Map<Text, Id>(), names = Map<Id, Text>(), next_id = @next_id
+  for name, _ in wanted {
+    invariant @is_numbered(ids, names, next_id)
+    invariant every each: Text { ids.has(each) == (wanted.has(each) and not _rest.has(each)) }
+
+    id = @ids.get(name) else next_id
+    if id == next_id { next_id += 1 }
+    ids[name] = id
+    names[id] = name
+  }
+
+  Roster { stale, ids, names, next_id }
+}
+
+// Returns the ids of the parents that are wanted.
+fn Ancestry.resolve(self, roster: Roster, wanted: Map<Text, List<Text>>) -> Map<Id, List<Id>>
+    fails MissingParent {
+  proved require @fits(roster) and every name: Text { roster.ids.has(name) == wanted.has(name) }
+  claim if succeeds { @are_resolved(result, roster, wanted) }
+  claim if fails missing {
+    wanted.has(missing.table)
+      and wanted[missing.table].has(missing.parent)
+      and @id_after(roster, missing.parent) is none
+  }
+
+  var parents = Map<Id, List<Id>>()
+  for table, listed in wanted {
+    invariant every id: Id {
+      parents.has(id) == (roster.names.has(id) and not _rest.has(roster.names[id]))
     }
+
+    invariant every id, ids in parents { @are_named_after(roster, ids, wanted[roster.names[id]]) }
+
+    parents[roster.ids[table]] =
+      listed.map(parent => @final_id(roster, parent) else fail MissingParent { table, parent })
+  }
+
+  parents
+}
+
+// `sorted` has the tables to be built, each after its parents.
+fn Ancestry.order_all(
+  self,
+  roster: Roster,
+  parents: Map<Id, List<Id>>,
+  sorted: [Id],
+) -> Map<Id, List<Id>> fails Clash {
+  proved require @fits(roster) and @are_linked(roster, parents)
+  proved require sorting.is_sorted(parents, sorted)
+    and every id: Id { sorted.has(id) == parents.has(id) }
+  claim if succeeds { are_settled(@nodes, parents, result) }
+  claim if succeeds {
+    every id: Id { result.has(id) == parents.has(id) }
+  }
+
+  claim if fails clash {
+    any orders: Map<Id, List<Id>> { @is_clash_after(clash, roster, parents, orders) }
+  }
+
+  var orders = Map<Id, List<Id>>()
+  for at, table in sorted {
+    invariant every id: Id { orders.has(id) == sorted[..at].has(id) }
+    invariant are_settled(@nodes, parents, orders)
+    invariant every _, order in orders { @holds_all_after(roster, order) }
+
+    prove is_ready(parents, orders, table)
+    proof lists_are_held_after(self, roster, parents, orders, table)
+    order = linearize(@nodes, orders, table, parents[table]) catch deadlock {
+      clash = @explain_after(deadlock, roster, table, parents[table], proof_only(orders))
+      prove @is_clash_after(clash, roster, parents, orders)
+      fail clash
+    }
+
+    proof merge_is_held_after(
+      self,
+      roster,
+      table,
+      planned_lists(@nodes, orders, parents[table]),
+      order,
+    )
+    spec before = orders
+    orders[table] = order
+    proof more_are_settled(@nodes, parents, before, orders, table)
   }
 
   orders
 }
 
-fn relink(edit children: Map<Id, Set<Id>>, nodes: Map<Id, Node>, layout: Layout) {
-  for id in layout.stale { unlink(edit children, id, nodes[id].parents) }
-  for id in layout.stale { children.swap_remove(id) }
-  for id, _ in layout.parents { children[id] = Set() }
-  for id, parents in layout.parents { link(edit children, id, parents) }
+// Like `explain`, for tables that may only be in the roster.
+fn Ancestry.explain_after(
+  self,
+  deadlock: c3.Deadlock,
+  roster: Roster,
+  table: Id,
+  parents: [Id],
+  planned: ProofOnly<Map<Id, List<Id>>>,
+) -> Clash {
+  proved require @fits(roster) and roster.names.has(table)
+  proved require c3.is_circle(planned_lists(@nodes, planned, parents), deadlock.demands)
+  proved require every list in planned_lists(@nodes, planned, parents) {
+    @holds_all_after(roster, list)
+  }
+
+  claim result.table == roster.names[table] and @is_circle_after(result, roster, parents, planned)
+
+  name_clash(deadlock, roster.names[table], parents, id => @final_name(roster, id))
 }
 
-fn replace_ids(edit ids: Map<Text, Id>, nodes: Map<Id, Node>, layout: Layout) {
-  for id in layout.stale { ids.swap_remove(nodes[id].name) }
-  for name, id in layout.ids { ids[name] = id }
+fn Ancestry.changed_tables(self, revision: Revision, touched: Set<Text>) -> List<Id> {
+  proved require @can_commit(revision)
+  claim every id: Id { result.has(id) == @is_changed(revision, touched, id) }
+
+  // If a table's order stays the same, it holds a touched table afterwards just if it does now.
+  var changed = @descendants_of(touched.keys())
+  prove every id: Id { changed.has(id) == @holds_touched(id, touched) }
+  stale = revision.roster.stale
+  for id in stale {
+    invariant every each: Id {
+      changed.has(each)
+        == (@holds_touched(each, touched)
+          or (stale.has(each)
+            and not _rest.has(each)
+            and planned_order(@nodes, revision.orders, each) != @order_of(each)))
+    }
+
+    if revision.orders.get(id) is some(order) and order != @nodes[id].order { changed.add(id) }
+  }
+
+  prove every id: Id { changed.keys().has(id) == changed.has(id) }
+  changed.keys().filter(id => not revision.removes(id))
 }
 
-// The orders are moved, since a deep hierarchy's take most of its memory.
-fn replace_nodes(edit nodes: Map<Id, Node>, layout: Layout, take orders: Map<Id, List<Id>>) {
-  for id in layout.stale { nodes.swap_remove(id) }
-  for id, name in layout.names {
-    order = orders.swap_remove(id) else panic("each table that's built has an order")
-    nodes[id] = Node { name, parents: layout.parents[id], order }
+fn relink(
+  edit children: Map<Id, Set<Id>>,
+  nodes: Map<Id, Node>,
+  stale: Set<Id>,
+  parents: Map<Id, List<Id>>,
+) {
+  proved require is_ordered(nodes) and is_linked(nodes, children) and is_closed(nodes, stale)
+  proved require every id, listed in parents {
+    (stale.has(id) or not nodes.has(id)) and every parent in listed {
+      parents.has(parent) or (nodes.has(parent) and not stale.has(parent))
+    }
+  }
+
+  claim every id: Id {
+    children.has(id) == (parents.has(id) or (nodes.has(id) and not stale.has(id)))
+  }
+
+  claim every parent: Id {
+    every child: Id {
+      is_child(children, parent, child)
+        == ((is_child(old children, parent, child) and not stale.has(child))
+          or (parents.has(child) and parents[child].has(parent)))
+    }
+  }
+
+  for id in stale {
+    invariant every each: Id { children.has(each) == nodes.has(each) }
+    invariant every parent: Id {
+      every child: Id {
+        is_child(children, parent, child)
+          == (is_child(old children, parent, child) and (_rest.has(child) or not stale.has(child)))
+      }
+    }
+
+    unlink(edit children, id, nodes[id].parents)
+  }
+
+  spec unlinked = children
+  for id in stale {
+    invariant every each: Id {
+      children.has(each) == (nodes.has(each) and (_rest.has(each) or not stale.has(each)))
+    }
+
+    invariant every parent: Id {
+      every child: Id {
+        is_child(children, parent, child) == is_child(unlinked, parent, child)
+      }
+    }
+
+    children.swap_remove(id)
+  }
+
+  for id, _ in parents {
+    invariant every each: Id {
+      children.has(each)
+        == ((parents.has(each) and not _rest.has(each))
+          or (nodes.has(each) and not stale.has(each)))
+    }
+
+    invariant every parent: Id {
+      every child: Id {
+        is_child(children, parent, child) == is_child(unlinked, parent, child)
+      }
+    }
+
+    children[id] = Set()
+  }
+
+  for id, listed in parents {
+    invariant every each: Id {
+      children.has(each) == (parents.has(each) or (nodes.has(each) and not stale.has(each)))
+    }
+
+    invariant every parent: Id {
+      every child: Id {
+        is_child(children, parent, child)
+          == (is_child(unlinked, parent, child)
+            or (parents.has(child) and not _rest.has(child) and parents[child].has(parent)))
+      }
+    }
+
+    link(edit children, id, listed)
   }
 }
 
-fn Ancestry.id_after(self, stale: Set<Id>, built: Map<Text, Id>, name: Str) -> Id? {
-  if built.get(name) is some(id) { return id }
+fn replace_ids(edit ids: Map<Text, Id>, nodes: Map<Id, Node>, roster: Roster) {
+  proved require every id in roster.stale { nodes.has(id) and ids.get(nodes[id].name) == id }
+  proved require every name, id in ids { nodes.has(id) and nodes[id].name == name }
+  claim every name: Text { ids.get(name) == revised_id(old ids, roster, name) }
+
+  for id in roster.stale {
+    invariant every name: Text {
+      ids.get(name)
+        == if (old ids).get(name) is some(each) and roster.stale.has(each) and not _rest.has(each) {
+          none
+        } else {
+          (old ids).get(name)
+        }
+    }
+
+    ids.swap_remove(nodes[id].name)
+  }
+
+  spec kept = ids
+  for name, id in roster.ids {
+    invariant every each: Text {
+      ids.get(each)
+        == if roster.ids.has(each) and not _rest.has(each) {
+          roster.ids.get(each)
+        } else {
+          kept.get(each)
+        }
+    }
+
+    ids[name] = id
+  }
+}
+
+// The orders are moved, since a deep hierarchy's take most of its memory.
+fn replace_nodes(
+  edit nodes: Map<Id, Node>,
+  roster: Roster,
+  parents: Map<Id, List<Id>>,
+  take orders: Map<Id, List<Id>>,
+) {
+  proved require every id, _ in roster.names { parents.has(id) and orders.has(id) }
+  claim never panics
+  claim are_replaced(nodes, old nodes, roster, parents, old orders)
+
+  for id in roster.stale {
+    invariant every each: Id {
+      if roster.stale.has(each) and not _rest.has(each) {
+        not nodes.has(each)
+      } else {
+        identical(nodes.get(each), (old nodes).get(each))
+      }
+    }
+
+    nodes.swap_remove(id)
+  }
+
+  spec kept = nodes
+  for id, name in roster.names {
+    invariant every each: Id {
+      if roster.names.has(each) and not _rest.has(each) {
+        is_built(nodes, each, roster, parents, old orders)
+      } else {
+        identical(nodes.get(each), kept.get(each))
+          and identical(orders.get(each), (old orders).get(each))
+      }
+    }
+
+    order = orders.swap_remove(id) else panic("each table that's built has an order")
+    nodes[id] = Node { name, parents: parents[id], order }
+  }
+}
+
+fn Roster.names_of(self, ids: [Id]) -> List<Text> {
+  proved require every id in ids { @names.has(id) }
+  claim result.size == ids.size and every at, id in ids { @names[id] == result[at] }
+
+  ids.map(id => @names[id])
+}
+
+// Returns the id that a name will have, if it will have a table.
+fn Ancestry.final_id(self, roster: Roster, name: Str) -> Id? {
+  claim result == @id_after(roster, name)
+
+  if roster.ids.get(name) is some(id) { return id }
   id = try @ids.get(name)
-  if stale.has(id) { none } else { id }
+  if roster.stale.has(id) { none } else { id }
 }
 
-fn Ancestry.name_after(self, layout: Layout, id: Id) -> Text {
-  layout.names.get(id) else @nodes[id].name
+fn Ancestry.final_name(self, roster: Roster, id: Id) -> Text {
+  proved require @fits(roster) and @holds_after(roster, id)
+  claim @id_after(roster, result) == id
+
+  roster.names.get(id) else @nodes[id].name
 }
 
-fn Ancestry.parent_names(self, table: Str) -> List<Text>? { @names(@parents(try @ids.get(table))) }
+fn Ancestry.parent_names(self, table: Str) -> List<Text>? {
+  claim (result is none) == (@id_of(table) is none)
+  claim if result is some(names) { names == @parent_names_of(table) }
 
-// Leaves out a name that no table has.
-fn Ancestry.ids_among(self, names: [Text]) -> Set<Id> {
-  Set.of(names.filter_map(name => @ids.get(name)))
+  @names(@parents(try @ids.get(table)))
+}
+
+fn Ancestry.sorted_names(self, ids: [Id]) -> List<Text> {
+  proved require @holds_all(ids)
+  claim every name: Text {
+    result.has(name) == (@id_of(name) is some(id) and ids.has(id))
+  }
+
+  names = @names(ids)
+  prove every name: Text {
+    names.has(name) == (@id_of(name) is some(id) and ids.has(id))
+  }
+
+  names.sorted()
+}
+
+// Returns the tables of these names, and all that inherit from them. A name may have no table.
+fn Ancestry.descendants_of(self, names: [Text]) -> Set<Id> {
+  claim is_closed(@nodes, result)
+  claim every name in names {
+    if @id_of(name) is some(id) { result.has(id) }
+  }
+
+  claim every id: Id { result.has(id) == @inherits_from_named(id, names) }
+  claim result.is_empty() or any name in names { @id_of(name) is not none }
+
+  roots = Set.of(names.filter_map(name => @ids.get(name)))
+  prove every id: Id { roots.has(id) == (@holds(id) and names.has(@name_of(id))) }
+  found = descendants(@nodes, @children, roots)
+  prove every table, node in @nodes {
+    every parent in node.parents { is_child(@children, parent, table) }
+  }
+
+  prove is_closed(@nodes, found)
+  prove every id, node in @nodes {
+    every table in node.order { @holds(table) and (found.has(id) or not found.has(table)) }
+  } by {
+    ancestors_are_shorter(@nodes, id)
+    heirs_are_included(@nodes, found, id)
+  }
+
+  prove every id in found {
+    any root in roots { @order_of(id).has(root) and names.has(@name_of(root)) }
+  }
+
+  prove every id in found { @inherits_from_named(id, names) }
+  prove found.is_empty() or found.has(found.key_at(0))
+  found
 }

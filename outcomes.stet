@@ -1,0 +1,262 @@
+// What a revision leads to, and what makes its refusal or its report true. None of this is ever
+// compiled.
+part of ancestry
+
+pub spec fn Ancestry.name_of(self, id: Id) -> Text { @nodes.get(id)?.name else "" }
+
+pub spec fn Ancestry.parent_names_of(self, table: Str) -> [Text] {
+  if @id_of(table) is some(id) { @parents_of(id).map(parent => @name_of(parent)) } else { [] }
+}
+
+// The final hierarchy has what's declared, and otherwise what's there now.
+
+pub spec fn Ancestry.has_with(self, declared: Declared, table: Str) -> Bool {
+  if declared.has(table) { declared[table] is not none } else { @id_of(table) is not none }
+}
+
+pub spec fn Ancestry.parents_with(self, declared: Declared, table: Str) -> [Text] {
+  if declared.has(table) { declared[table] else [] } else { @parent_names_of(table) }
+}
+
+pub spec fn Ancestry.are_new(self, declared: Declared) -> Bool {
+  every name, _ in declared { @id_of(name) is none }
+}
+
+// The problem is a fault in the final hierarchy.
+pub spec fn Ancestry.stops_revising(self, problem: BatchProblem, declared: Declared) -> Bool {
+  match problem {
+    :bad_step(_) => false
+    :missing_parent(missing) => {
+      @parents_with(declared, missing.table).has(missing.parent)
+        and not @has_with(declared, missing.parent)
+    }
+    :cycle(path) => @is_cycle_with(declared, path)
+    :clash(clash) => any roster: Roster {
+      any parents: Map<Id, List<Id>> {
+        @fits(roster)
+          and @describes(roster, parents, declared)
+          and any orders: Map<Id, List<Id>> { @is_clash_after(clash, roster, parents, orders) }
+      }
+    }
+  }
+}
+
+spec fn Ancestry.is_cycle_with(self, declared: Declared, path: [Text]) -> Bool {
+  path.size >= 2
+    and path[0] == path[path.size - 1]
+    and every at in 1..path.size { @parents_with(declared, path[at - 1]).has(path[at]) }
+}
+
+// All of the clashing table's ancestors would have orders, and its demands quote those.
+spec fn Ancestry.is_clash_after(
+  self,
+  clash: Clash,
+  roster: Roster,
+  parents: Map<Id, List<Id>>,
+  orders: Map<Id, List<Id>>,
+) -> Bool {
+  table = roster.ids.get(clash.table) else return false
+  are_settled(@nodes, parents, orders)
+    and is_ready(parents, orders, table)
+    and @is_circle_after(clash, roster, parents[table], orders)
+}
+
+spec fn Ancestry.is_circle_after(
+  self,
+  clash: Clash,
+  roster: Roster,
+  parents: [Id],
+  orders: Map<Id, List<Id>>,
+) -> Bool {
+  demands = clash.demands
+  demands.size > 0
+    and (every demand in demands { @is_made_after(demand, clash.table, roster, parents, orders) })
+    and (every at in 1..demands.size { demands[at - 1].second == demands[at].first })
+    and demands[demands.size - 1].second == demands[0].first
+}
+
+spec fn Ancestry.is_made_after(
+  self,
+  demand: Demand,
+  table: Str,
+  roster: Roster,
+  parents: [Id],
+  orders: Map<Id, List<Id>>,
+) -> Bool {
+  first = @id_after(roster, demand.first) else return false
+  second = @id_after(roster, demand.second) else return false
+  match demand.source {
+    :parents_of(name) => name == table and c3.has_before(parents, first, second)
+    :order_of(name) => {
+      @id_after(roster, name) is some(parent)
+        and parents.has(parent)
+        and c3.has_before(planned_order(@nodes, orders, parent), first, second)
+    }
+  }
+}
+
+// Each of the orders is the C3 order of a table that's built.
+spec fn are_settled(
+  nodes: Map<Id, Node>,
+  parents: Map<Id, List<Id>>,
+  orders: Map<Id, List<Id>>,
+) -> Bool {
+  every table, order in orders {
+    is_ready(parents, orders, table)
+      and is_linearization(table, planned_lists(nodes, orders, parents[table]), order)
+  }
+}
+
+// The table is to be built, and each of its parents has been or needn't be.
+spec fn is_ready(parents: Map<Id, List<Id>>, orders: Map<Id, List<Id>>, table: Id) -> Bool {
+  parents.has(table)
+    and every parent in parents[table] { orders.has(parent) or not parents.has(parent) }
+}
+
+// Whatever inherits from one of the tables is one of them.
+spec fn is_closed(nodes: Map<Id, Node>, tables: Set<Id>) -> Bool {
+  (every table in tables { nodes.has(table) }) and every table, node in nodes {
+    every parent in node.parents { tables.has(table) or not tables.has(parent) }
+  }
+}
+
+spec fn Ancestry.fits(self, roster: Roster) -> Bool {
+  is_closed(@nodes, roster.stale)
+    and @is_numbered(roster.ids, roster.names, roster.next_id)
+    and every id, _ in roster.names { roster.stale.has(id) or not @holds(id) }
+}
+
+// A name keeps the id that it has, and a new name gets an id that's never been used.
+spec fn Ancestry.is_numbered(self, ids: Map<Text, Id>, names: Map<Id, Text>, next_id: Id) -> Bool {
+  @next_id <= next_id
+    and (every id, name in names { ids.get(name) == id and id < next_id })
+    and every name, id in ids {
+      names.get(id) == name
+        and if @id_of(name) is some(present) { id == present } else { id >= @next_id }
+    }
+}
+
+// The id that a name will have.
+spec fn Ancestry.id_after(self, roster: Roster, name: Str) -> Id? { revised_id(@ids, roster, name) }
+
+spec fn revised_id(ids: Map<Text, Id>, roster: Roster, name: Str) -> Id? {
+  if roster.ids.has(name) { return roster.ids[name] }
+  if ids.get(name) is some(id) and not roster.stale.has(id) { id } else { none }
+}
+
+spec fn Ancestry.holds_after(self, roster: Roster, id: Id) -> Bool {
+  roster.names.has(id) or (@holds(id) and not roster.stale.has(id))
+}
+
+spec fn Ancestry.holds_all_after(self, roster: Roster, ids: [Id]) -> Bool {
+  every id in ids { @holds_after(roster, id) }
+}
+
+spec fn Ancestry.are_named_after(self, roster: Roster, ids: [Id], names: [Text]) -> Bool {
+  ids.size == names.size and every at, name in names { @id_after(roster, name) == ids[at] }
+}
+
+// Each table that's built has parents, which will all exist.
+spec fn Ancestry.are_linked(self, roster: Roster, parents: Map<Id, List<Id>>) -> Bool {
+  (every id: Id { parents.has(id) == roster.names.has(id) })
+    and every _, listed in parents { @holds_all_after(roster, listed) }
+}
+
+// The roster and the parents lead to the final hierarchy.
+spec fn Ancestry.describes(
+  self,
+  roster: Roster,
+  parents: Map<Id, List<Id>>,
+  declared: Declared,
+) -> Bool {
+  @are_linked(roster, parents) and every table: Text {
+    if @id_after(roster, table) is some(id) {
+      @has_with(declared, table)
+        and @are_named_after(
+          roster,
+          parents.get(id) else @parents_of(id),
+          @parents_with(declared, table),
+        )
+    } else {
+      not @has_with(declared, table)
+    }
+  }
+}
+
+pub spec fn Ancestry.reaches(self, revision: Revision, declared: Declared) -> Bool {
+  @describes(revision.roster, revision.parents, declared)
+}
+
+pub spec fn Ancestry.can_commit(self, revision: Revision) -> Bool {
+  @fits(revision.roster)
+    and @are_linked(revision.roster, revision.parents)
+    and are_settled(@nodes, revision.parents, revision.orders)
+    and every id: Id { revision.orders.has(id) == revision.parents.has(id) }
+}
+
+pub spec fn Ancestry.is_revised(self, before: Ancestry, revision: Revision) -> Bool {
+  (every name: Text { @id_of(name) == before.id_after(revision.roster, name) })
+    and are_replaced(@nodes, before.nodes, revision.roster, revision.parents, revision.orders)
+}
+
+spec fn are_replaced(
+  nodes: Map<Id, Node>,
+  before: Map<Id, Node>,
+  roster: Roster,
+  parents: Map<Id, List<Id>>,
+  orders: Map<Id, List<Id>>,
+) -> Bool {
+  every id: Id {
+    if roster.names.has(id) {
+      is_built(nodes, id, roster, parents, orders)
+    } else if roster.stale.has(id) {
+      not nodes.has(id)
+    } else {
+      identical(nodes.get(id), before.get(id))
+    }
+  }
+}
+
+spec fn is_built(
+  nodes: Map<Id, Node>,
+  id: Id,
+  roster: Roster,
+  parents: Map<Id, List<Id>>,
+  orders: Map<Id, List<Id>>,
+) -> Bool {
+  nodes.has(id)
+    and roster.names.has(id)
+    and parents.has(id)
+    and orders.has(id)
+    and nodes[id].name == roster.names[id]
+    and nodes[id].parents == parents[id]
+    and nodes[id].order == orders[id]
+}
+
+pub spec fn Ancestry.is_report(
+  self,
+  report: Report,
+  revision: Revision,
+  touched: Set<Text>,
+) -> Bool {
+  every name: Text {
+    report.added.has(name) == (@id_of(name) is none and revision.roster.ids.has(name))
+      and report.removed.has(name) == (@id_of(name) is some(id) and revision.removes(id))
+      and report.changed.has(name)
+        == (@id_of(name) is some(id) and @is_changed(revision, touched, id))
+  }
+}
+
+spec fn Ancestry.is_changed(self, revision: Revision, touched: Set<Text>, id: Id) -> Bool {
+  @holds(id)
+    and not revision.removes(id)
+    and (planned_order(@nodes, revision.orders, id) != @order_of(id) or @holds_touched(id, touched))
+}
+
+spec fn Ancestry.holds_touched(self, id: Id, touched: Set<Text>) -> Bool {
+  any table in @order_of(id) { touched.has(@name_of(table)) }
+}
+
+spec fn Ancestry.inherits_from_named(self, id: Id, names: [Text]) -> Bool {
+  any table in @order_of(id) { names.has(@name_of(table)) }
+}

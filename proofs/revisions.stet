@@ -1,0 +1,231 @@
+// The terms and lemmas that revisions are proved with.
+part of ancestry
+
+// A table that isn't stale stays, with the parents that it has.
+spec fn Ancestry.keeps_the_rest(self, stale: Set<Id>, declared: Declared) -> Bool {
+  every name, id in @ids {
+    stale.has(id)
+      or (@has_with(declared, name) and @parents_with(declared, name) == @parent_names_of(name))
+  }
+}
+
+spec fn Ancestry.are_wanted(
+  self,
+  wanted: Map<Text, List<Text>>,
+  stale: Set<Id>,
+  declared: Declared,
+) -> Bool {
+  (every name, listed in wanted { listed == @parents_with(declared, name) }) and every name: Text {
+    wanted.has(name)
+      == (@has_with(declared, name) and not (@id_of(name) is some(id) and not stale.has(id)))
+  }
+}
+
+spec fn Ancestry.are_resolved(
+  self,
+  parents: Map<Id, List<Id>>,
+  roster: Roster,
+  wanted: Map<Text, List<Text>>,
+) -> Bool {
+  (every id: Id { parents.has(id) == roster.names.has(id) }) and every id, name in roster.names {
+    wanted.has(name) and @are_named_after(roster, parents[id], wanted[name])
+  }
+}
+
+proof fn roster_is_declared(
+  ancestry: Ancestry,
+  roster: Roster,
+  wanted: Map<Text, List<Text>>,
+  declared: Declared,
+) {
+  require is_closed(ancestry.nodes, roster.stale), ancestry.keeps_the_rest(roster.stale, declared)
+  require ancestry.are_wanted(wanted, roster.stale, declared)
+  require ancestry.is_numbered(roster.ids, roster.names, roster.next_id)
+  require every name: Text { roster.ids.has(name) == wanted.has(name) }
+  claim ancestry.fits(roster)
+  claim every name: Text {
+    (ancestry.id_after(roster, name) is not none) == ancestry.has_with(declared, name)
+  }
+}
+
+proof fn parents_are_declared(
+  ancestry: Ancestry,
+  roster: Roster,
+  parents: Map<Id, List<Id>>,
+  wanted: Map<Text, List<Text>>,
+  declared: Declared,
+) {
+  require ancestry.fits(roster), ancestry.keeps_the_rest(roster.stale, declared)
+  require every name, listed in wanted { listed == ancestry.parents_with(declared, name) }
+  require every name: Text {
+    (ancestry.id_after(roster, name) is not none) == ancestry.has_with(declared, name)
+  }
+
+  require ancestry.are_resolved(parents, roster, wanted)
+  claim ancestry.describes(roster, parents, declared)
+
+  prove every name: Text {
+    if ancestry.id_after(roster, name) is some(id) { ancestry.holds_after(roster, id) }
+  }
+
+  prove ancestry.are_linked(roster, parents)
+  prove every name, id in ancestry.ids {
+    roster.stale.has(id)
+      or ancestry.are_named_after(roster, ancestry.parents_of(id), ancestry.parent_names_of(name))
+  }
+}
+
+proof fn cycle_is_declared(
+  ancestry: Ancestry,
+  roster: Roster,
+  parents: Map<Id, List<Id>>,
+  declared: Declared,
+  ids: [Id],
+  path: [Text],
+) {
+  require ancestry.fits(roster),
+    ancestry.describes(roster, parents, declared),
+    sorting.is_cycle(parents, ids)
+  require path.size == ids.size, every at, id in ids { roster.names.get(id) == path[at] }
+  claim ancestry.is_cycle_with(declared, path)
+
+  prove every at in 1..path.size {
+    ancestry.parents_with(declared, path[at - 1]).has(path[at])
+  } by {
+    link_is_declared(ancestry, roster, parents, declared, ids[at - 1], ids[at])
+  }
+}
+
+proof fn link_is_declared(
+  ancestry: Ancestry,
+  roster: Roster,
+  parents: Map<Id, List<Id>>,
+  declared: Declared,
+  child: Id,
+  parent: Id,
+) {
+  require ancestry.fits(roster), ancestry.describes(roster, parents, declared)
+  require parents.has(child), parents.has(parent), parents[child].has(parent)
+  claim ancestry.parents_with(declared, roster.names[child]).has(roster.names[parent])
+
+  names = ancestry.parents_with(declared, roster.names[child])
+  prove ancestry.id_after(roster, roster.names[child]) == child
+  prove ancestry.are_named_after(roster, parents[child], names)
+  if parents[child].find(parent) is some(at) {
+    prove ancestry.id_after(roster, names[at]) == parent
+    prove names[at] == roster.names[parent]
+  }
+}
+
+proof fn heirs_are_included(nodes: Map<Id, Node>, tables: Set<Id>, id: Id) {
+  require is_ordered(nodes), is_closed(nodes, tables), nodes.has(id)
+  claim tables.has(id) or every table in nodes[id].order { not tables.has(table) }
+  decreases nodes[id].order.size
+
+  follows_parents(nodes, id)
+  comes_from_parents(nodes, id)
+  prove every parent in nodes[id].parents {
+    tables.has(parent) or every table in nodes[parent].order { not tables.has(table) }
+  } by {
+    heirs_are_included(nodes, tables, parent)
+  }
+}
+
+proof fn lists_are_held_after(
+  ancestry: Ancestry,
+  roster: Roster,
+  parents: Map<Id, List<Id>>,
+  orders: Map<Id, List<Id>>,
+  table: Id,
+) {
+  require is_closed(ancestry.nodes, roster.stale),
+    ancestry.are_linked(roster, parents),
+    is_ready(parents, orders, table)
+  require every _, order in orders { ancestry.holds_all_after(roster, order) }
+  claim every list in planned_lists(ancestry.nodes, orders, parents[table]) {
+    ancestry.holds_all_after(roster, list)
+  }
+
+  prove every parent in parents[table] {
+    ancestry.holds_all_after(roster, planned_order(ancestry.nodes, orders, parent))
+  } by {
+    if not orders.has(parent) {
+      ancestors_are_shorter(ancestry.nodes, parent)
+      heirs_are_included(ancestry.nodes, roster.stale, parent)
+    }
+  }
+}
+
+proof fn merge_is_held_after(
+  ancestry: Ancestry,
+  roster: Roster,
+  id: Id,
+  lists: [List<Id>],
+  order: [Id],
+) {
+  require roster.names.has(id), is_linearization(id, lists, order)
+  require every list in lists { ancestry.holds_all_after(roster, list) }
+  claim ancestry.holds_all_after(roster, order)
+}
+
+proof fn more_are_settled(
+  nodes: Map<Id, Node>,
+  parents: Map<Id, List<Id>>,
+  before: Map<Id, List<Id>>,
+  after: Map<Id, List<Id>>,
+  next: Id,
+) {
+  require are_settled(nodes, parents, before), is_ready(parents, before, next)
+  require not before.has(next), after.has(next)
+  require every other: Id {
+    other == next or identical(after.get(other), before.get(other))
+  }
+
+  require is_linearization(next, planned_lists(nodes, before, parents[next]), after[next])
+  claim are_settled(nodes, parents, after)
+
+  prove every table, _ in after {
+    is_ready(parents, before, table)
+      and identical(
+        planned_lists(nodes, before, parents[table]),
+        planned_lists(nodes, after, parents[table]),
+      )
+  } by {
+    map_same(
+      parents[table],
+      parent => planned_order(nodes, before, parent),
+      parent => planned_order(nodes, after, parent),
+    )
+  }
+}
+
+proof fn committing_keeps_order(before: Ancestry, revision: Revision, after: Map<Id, Node>) {
+  require before.can_commit(revision)
+  require are_replaced(after, before.nodes, revision.roster, revision.parents, revision.orders)
+  claim is_ordered(after)
+
+  prove every id, node in after {
+    node.order == planned_order(before.nodes, revision.orders, id)
+  }
+
+  prove every _, node in after {
+    every parent in node.parents { after.has(parent) }
+  }
+
+  prove every id, node in after {
+    is_linearization(id, lists_to_merge(after, node.parents), node.order)
+  } by {
+    if revision.orders.has(id) {
+      prove identical(
+        lists_to_merge(after, node.parents),
+        planned_lists(before.nodes, revision.orders, node.parents),
+      )
+    } else {
+      prove every parent in node.parents { not revision.orders.has(parent) }
+      prove identical(
+        lists_to_merge(after, node.parents),
+        lists_to_merge(before.nodes, node.parents),
+      )
+    }
+  }
+}
