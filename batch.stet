@@ -20,7 +20,11 @@ pub data Outline {
   touched: Set<Text>,
 }
 
-pub fn Batch.new() -> Batch<K, V> { Batch { steps: [] } }
+pub fn Batch.new() -> Batch<K, V> {
+  claim result.steps.is_empty()
+
+  Batch { steps: [] }
+}
 
 // Adds an empty table. Its parents only have to exist after the last step.
 pub fn Batch.add_table(edit self, table: Str, parents: [Str] = []) {
@@ -188,6 +192,27 @@ internal spec fn Batch.parents_after(self, start: Ancestry, count: Int, table: S
   }
 }
 
+// `start` is the table's own entry before the first step.
+internal spec fn Batch.entry_after(
+  self,
+  start: read V?,
+  count: Int,
+  table: Str,
+  key: K,
+) -> read V? {
+  if not 0 < count <= @steps.size { return start }
+  @steps[count - 1].entry_after(@entry_after(start, count - 1, table, key), table, key)
+}
+
+pub spec fn Step.entry_after(self, before: read V?, table: Str, key: K) -> read V? {
+  match self {
+    :set(name, edited, value) if name == table and edited == key => value
+    :unset(name, edited) if name == table and edited == key => none
+    :remove_table(name) if name == table => none
+    else => before
+  }
+}
+
 internal spec fn Batch.touches(self, count: Int, table: Str) -> Bool {
   if not 0 < count <= @steps.size { return false }
   match @steps[count - 1] {
@@ -254,4 +279,21 @@ spec fn is_repeated(names: [Text], name: Str) -> Bool {
 
 spec fn are_same(owned: [Text], names: [Str]) -> Bool {
   owned.size == names.size and every at, name in names { owned[at] == name }
+}
+
+// A table that's there at the end was only removed if it was added again, which touches it.
+pub proof fn untouched_entries_stay<K: Key + Copy + Owned, V: Owned>(
+  edits: Batch<K, V>,
+  start: Ancestry,
+  count: Int,
+  table: Str,
+  key: K,
+  entry: read V?,
+) {
+  require edits.has_after(start, count, table), not edits.touches(count, table)
+  claim identical(edits.entry_after(entry, count, table, key), entry)
+
+  if 0 < count <= edits.steps.size {
+    untouched_entries_stay(edits, start, count - 1, table, key, entry)
+  }
 }

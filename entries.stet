@@ -54,6 +54,16 @@ pub fn Entries.remove_table(edit self, table: Id) {
   _ = @tables.swap_remove(table)
 }
 
+pub fn Entries.remove_tables(edit self, tables: [Id]) {
+  claim @has_lost(old self, tables)
+
+  for at, table in tables {
+    invariant @has_lost(old self, tables[..at])
+
+    _ = @tables.swap_remove(table)
+  }
+}
+
 // The claims are written in terms of these definitions, which are never compiled.
 
 pub spec fn Entries.has_storage(self, table: Id) -> Bool { @tables.has(table) }
@@ -81,6 +91,17 @@ pub spec fn Entries.differs_only_in(self, before: Entries<K, V>, table: Id) -> B
   every other: Id {
     every key: K {
       other == table or identical(@get(other, key), before.get(other, key))
+    }
+  }
+}
+
+// These tables' entries have gone, and no others.
+pub spec fn Entries.has_lost(self, before: Entries<K, V>, tables: [Id]) -> Bool {
+  every table: Id {
+    if tables.has(table) {
+      not @has_storage(table)
+    } else {
+      identical(@tables.get(table), before.tables.get(table))
     }
   }
 }

@@ -5,7 +5,9 @@ pub module
 // No tangle of parents may make a call hang.
 must terminate
 
-import ./ancestry { Ancestry, Id }
+part proofs/lineage
+
+import ./ancestry { Ancestry, Declared, Id, Revision }
 import ./batch { Step }
 import ./entries { Entries }
 import ./memo { Memo }
@@ -137,20 +139,54 @@ pub fn Hierarchy.remove_table(edit self, table: Str) fails Problem {
 // Takes all of a batch's steps, or none. Only the hierarchy that they end in has to be consistent.
 pub fn Hierarchy.apply_batch(edit self, take edits: Batch<K, V>) -> ignorable Report
     fails BatchProblem {
+  claim if fails { identical(self, old self) }
+  claim if fails problem { (old self).stops_batch(problem, old edits) }
+  claim if succeeds { (old self).check_batch(old edits) == result }
+  claim if fails problem {
+    (old self).check_batch(old edits) fails checked and checked == problem
+  }
+
+  claim if succeeds {
+    @has_tables_of(old self, old edits) and @has_entries_of(old self, old edits)
+  }
+
+  claim if succeeds { @is_report(result, old self, old edits) }
+  claim if succeeds {
+    every table: Text {
+      result.added.has(table)
+        or result.removed.has(table)
+        or result.changed.has(table)
+        or @answers_as(old self, table)
+    }
+  }
+
+  claim every key: K {
+    if (old self).spares(old edits, key) { @memo.agrees_on(old @memo, key) }
+  }
+
+  spec before = self
+  spec given = edits
   outline = batch.outline(edits, @ancestry)
   revision = @ancestry.revise(outline.declared)
   report = @ancestry.report(revision, outline.touched)
 
   // Nothing can fail from here on.
-  if not revision.only_adds() { @memo = Memo.new() }
-  for id in revision.removed() { @entries.remove_table(id) }
-  @ancestry.commit(revision)
-  for step in take batch.into_steps(edits) { @edit_entries(step) }
+  spec planned = revision
+  @replace_tables(revision)
+  proof ancestry.revision_is_faithful(before.ancestry, @ancestry, planned, outline.declared)
+  proof ancestry.report_is_faithful(before.ancestry, @ancestry, planned, outline.touched, report)
+  @edit_all_entries(edits)
+  prove @has_entries_of(before, given)
+  prove @has_tables_of(before, given)
+  prove @is_report(report, before, given)
+  proof unlisted_tables_are_unchanged(before, self, given, report)
   report
 }
 
 // Returns the report that applying the batch now would give, or fails as that would.
 pub fn Hierarchy.check_batch(self, edits: Batch<K, V>) -> Report fails BatchProblem {
+  claim if fails problem { @stops_batch(problem, edits) }
+
   outline = batch.outline(edits, @ancestry)
   @ancestry.report(@ancestry.revise(outline.declared), outline.touched)
 }
@@ -378,8 +414,68 @@ pub fn Hierarchy.forget_lookups(edit self) {
   @memo = Memo.new()
 }
 
-// Does to the entries what a batch's step does, once the batch's tables are in place.
+fn Hierarchy.replace_tables(edit self, take revision: Revision) {
+  proved require @ancestry.can_commit(revision)
+  claim @ancestry.is_revised(old @ancestry, old revision)
+  claim if (old revision).only_adds() { identical(@memo, old @memo) }
+  claim every table: Text {
+    every key: K {
+      if @has_table(table) {
+        identical(@own_entry(table, key), (old self).own_entry(table, key))
+      }
+    }
+  }
+
+  if not revision.only_adds() { @memo = Memo.new() }
+  @entries.remove_tables(revision.removed())
+  @ancestry.commit(revision)
+  proof ancestry.revision_keeps_tables(old @ancestry, @ancestry, old revision)
+  prove if (old revision).only_adds() {
+    every id: Id {
+      every key: K { @entries.defines(id, key) == (old @entries).defines(id, key) }
+    }
+  }
+}
+
+// Does to the entries what a batch's steps do, once its tables are in place.
+fn Hierarchy.edit_all_entries(edit self, take edits: Batch<K, V>) {
+  spec given = old edits
+  claim identical(@ancestry, old @ancestry) and @has_entries_of(old self, given)
+  claim every key: K {
+    if (old self).spares(given, key) { @memo.agrees_on(old @memo, key) }
+  }
+
+  for at, step in take batch.into_steps(edits) {
+    invariant identical(@ancestry, old @ancestry) and @has_entries_after(old self, given, at)
+    invariant every key: K {
+      if (old self).spares(given, key) {
+        @memo.agrees_on(old @memo, key) and every table: Text {
+          (@own_entry(table, key) is none) == ((old self).own_entry(table, key) is none)
+        }
+      }
+    }
+
+    @edit_entries(step)
+  }
+}
+
 fn Hierarchy.edit_entries(edit self, take step: Step<K, V>) {
+  claim identical(@ancestry, old @ancestry)
+  claim every table: Text {
+    every key: K {
+      if @has_table(table) {
+        identical(
+          @own_entry(table, key),
+          (old step).entry_after((old self).own_entry(table, key), table, key),
+        )
+      }
+    }
+  }
+
+  claim every key: K {
+    if (old self).step_spares(old step, key) { @memo.agrees_on(old @memo, key) }
+  }
+
   // If the table isn't there, the batch removes it, with all that was set in it.
   id = @ancestry.id(step.table()) catch _ { return }
   match take step {
@@ -508,5 +604,96 @@ spec fn Hierarchy.are_definitions(self, tables: [Id], key: K, found: [Definition
     @ancestry.id_of(definition.table) == owners[at]
       and @entries.get(owners[at], key) is some(value)
       and identical(value, definition.value)
+  }
+}
+
+spec fn Hierarchy.own_entry(self, table: Str, key: K) -> read V? {
+  @entries.get(try @ancestry.id_of(table), key)
+}
+
+// The problem is the batch's first bad step. Or no step is bad, and it's a fault in the hierarchy
+// that they lead to.
+spec fn Hierarchy.stops_batch(self, problem: BatchProblem, edits: Batch<K, V>) -> Bool {
+  if problem is :bad_step(bad) { return edits.is_first_bad_step(@ancestry, bad) }
+  count = edits.all_steps().size
+  edits.starts_well(@ancestry, count) and any declared: Declared {
+    edits.leads_to(@ancestry, count, declared) and @ancestry.stops_revising(problem, declared)
+  }
+}
+
+// No step was bad, and the tables and their parents are those that the steps lead to.
+spec fn Hierarchy.has_tables_of(self, before: Hierarchy<K, V>, edits: Batch<K, V>) -> Bool {
+  count = edits.all_steps().size
+  edits.starts_well(before.ancestry, count) and every table: Text {
+    @has_table(table) == edits.has_after(before.ancestry, count, table)
+      and if @has_table(table) {
+        @ancestry.parent_names_of(table) == edits.parents_after(before.ancestry, count, table)
+      }
+  }
+}
+
+spec fn Hierarchy.has_entries_of(self, before: Hierarchy<K, V>, edits: Batch<K, V>) -> Bool {
+  @has_entries_after(before, edits, edits.all_steps().size)
+}
+
+spec fn Hierarchy.has_entries_after(
+  self,
+  before: Hierarchy<K, V>,
+  edits: Batch<K, V>,
+  count: Int,
+) -> Bool {
+  every table: Text {
+    every key: K {
+      if @has_table(table) {
+        identical(
+          @own_entry(table, key),
+          edits.entry_after(before.own_entry(table, key), count, table, key),
+        )
+      }
+    }
+  }
+}
+
+// Orders are compared by their ids, which stand for the same names as before.
+spec fn Hierarchy.is_report(
+  self,
+  report: Report,
+  before: Hierarchy<K, V>,
+  edits: Batch<K, V>,
+) -> Bool {
+  @ancestry.keeps_ids_of(before.ancestry) and every table: Text {
+    report.added.has(table) == (@has_table(table) and not before.has_table(table))
+      and report.removed.has(table) == (before.has_table(table) and not @has_table(table))
+      and report.changed.has(table)
+        == (before.has_table(table)
+          and @has_table(table)
+          and (@order_of(table) != before.order_of(table) or any id in @order_of(table) {
+            edits.touches(edits.all_steps().size, @ancestry.name_of(id))
+          }))
+  }
+}
+
+// The table has the same order, and each table in that has the same name and entries.
+spec fn Hierarchy.answers_as(self, before: Hierarchy<K, V>, table: Str) -> Bool {
+  @ancestry.id_of(table) == before.ancestry.id_of(table)
+    and @order_of(table) == before.order_of(table)
+    and every id in @order_of(table) {
+      @ancestry.name_of(id) == before.ancestry.name_of(id) and every key: K {
+        identical(@entries.get(id, key), before.entries.get(id, key))
+      }
+    }
+}
+
+// None of the steps would forget this key's lookups if it were taken singly.
+spec fn Hierarchy.spares(self, edits: Batch<K, V>, key: K) -> Bool {
+  every step in edits.all_steps() { @step_spares(step, key) }
+}
+
+spec fn Hierarchy.step_spares(self, step: Step<K, V>, key: K) -> Bool {
+  match step {
+    :add_table(_, _) => true
+    :set_parents(_, _) | :remove_table(_) => false
+    :set(table, edited, _) => edited != key or @own_entry(table, key) is not none
+    :unset(table, edited) => edited != key or @own_entry(table, key) is none
   }
 }

@@ -46,3 +46,7 @@ pub spec fn Memo.differs_only_at(self, before: Memo<K>, table: Id, key: K) -> Bo
     }
   }
 }
+
+pub spec fn Memo.agrees_on(self, before: Memo<K>, key: K) -> Bool {
+  every table: Id { @owner(table, key) == before.owner(table, key) }
+}

@@ -253,10 +253,17 @@ spec fn Ancestry.is_changed(self, revision: Revision, touched: Set<Text>, id: Id
     and (planned_order(@nodes, revision.orders, id) != @order_of(id) or @holds_touched(id, touched))
 }
 
-spec fn Ancestry.holds_touched(self, id: Id, touched: Set<Text>) -> Bool {
+pub spec fn Ancestry.holds_touched(self, id: Id, touched: Set<Text>) -> Bool {
   any table in @order_of(id) { touched.has(@name_of(table)) }
 }
 
 spec fn Ancestry.inherits_from_named(self, id: Id, names: [Text]) -> Bool {
   any table in @order_of(id) { names.has(@name_of(table)) }
+}
+
+// A name and an id that are both still in use belong together just if they did before.
+pub spec fn Ancestry.keeps_ids_of(self, before: Ancestry) -> Bool {
+  every name, id in @ids {
+    (before.id_of(name) is none and not before.holds(id)) or before.id_of(name) == id
+  }
 }

@@ -229,3 +229,76 @@ proof fn committing_keeps_order(before: Ancestry, revision: Revision, after: Map
     }
   }
 }
+
+pub proof fn revision_is_faithful(
+  before: Ancestry,
+  after: Ancestry,
+  revision: Revision,
+  declared: Declared,
+) {
+  require before.can_commit(revision),
+    before.reaches(revision, declared),
+    after.is_revised(before, revision)
+  claim after.keeps_ids_of(before)
+  claim every table: Text {
+    (after.id_of(table) is not none) == before.has_with(declared, table)
+  }
+
+  claim every table, _ in after.ids {
+    after.parent_names_of(table) == before.parents_with(declared, table)
+  } by {
+    prove before.are_named_after(
+      revision.roster,
+      after.parents_of(after.ids[table]),
+      before.parents_with(declared, table),
+    )
+  }
+}
+
+pub proof fn revision_keeps_tables(before: Ancestry, after: Ancestry, revision: Revision) {
+  require before.can_commit(revision), after.is_revised(before, revision)
+  claim after.keeps_ids_of(before)
+  claim every id: Id {
+    revision.removes(id) == (before.holds(id) and not after.holds(id))
+  }
+
+  claim every id, _ in before.nodes {
+    if revision.only_adds() {
+      after.holds(id) and after.order_of(id) == before.order_of(id)
+    }
+  }
+}
+
+pub proof fn report_is_faithful(
+  before: Ancestry,
+  after: Ancestry,
+  revision: Revision,
+  touched: Set<Text>,
+  report: Report,
+) {
+  require before.can_commit(revision),
+    after.is_revised(before, revision),
+    before.is_report(report, revision, touched)
+  claim every table: Text {
+    report.added.has(table) == (after.id_of(table) is not none and before.id_of(table) is none)
+      and report.removed.has(table)
+        == (after.id_of(table) is none and before.id_of(table) is not none)
+  }
+
+  claim every table: Text {
+    report.changed.has(table)
+      == (before.id_of(table) is some(id)
+        and after.id_of(table) == id
+        and (after.order_of(id) != before.order_of(id) or after.holds_touched(id, touched)))
+  } by {
+    if before.id_of(table) is some(id) and after.id_of(table) == id {
+      prove after.order_of(id) == planned_order(before.nodes, revision.orders, id)
+      if after.order_of(id) == before.order_of(id) {
+        ancestors_are_shorter(before.nodes, id)
+        ancestors_are_shorter(after.nodes, id)
+        prove every each in after.order_of(id) { after.name_of(each) == before.name_of(each) }
+        prove after.holds_touched(id, touched) == before.holds_touched(id, touched)
+      }
+    }
+  }
+}
