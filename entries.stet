@@ -57,11 +57,7 @@ pub fn Entries.remove_table(edit self, table: Id) {
 pub fn Entries.remove_tables(edit self, tables: [Id]) {
   claim @has_lost(old self, tables)
 
-  for at, table in tables {
-    invariant @has_lost(old self, tables[..at])
-
-    _ = @tables.swap_remove(table)
-  }
+  for table in tables { _ = @tables.swap_remove(table) }
 }
 
 // The claims are written in terms of these definitions, which are never compiled.

@@ -176,9 +176,6 @@ pub fn Hierarchy.apply_batch(edit self, take edits: Batch<K, V>) -> ignorable Re
   proof ancestry.revision_is_faithful(before.ancestry, @ancestry, planned, outline.declared)
   proof ancestry.report_is_faithful(before.ancestry, @ancestry, planned, outline.touched, report)
   @edit_all_entries(edits)
-  prove @has_entries_of(before, given)
-  prove @has_tables_of(before, given)
-  prove @is_report(report, before, given)
   proof unlisted_tables_are_unchanged(before, self, given, report)
   report
 }

@@ -30,7 +30,6 @@ pub fn Ancestry.revise(self, declared: Declared) -> Revision fails BatchProblem 
   stale = @stale_tables(declared)
   wanted = @wanted_parents(declared, stale)
   roster = @enroll(stale, wanted)
-  proof roster_is_declared(self, roster, wanted, declared)
 
   // A removed table's children are stale too, so this finds those that still list it.
   parents = @resolve(roster, wanted) catch missing { fail :missing_parent(missing) }
@@ -183,15 +182,14 @@ fn Ancestry.order_all(
   var orders = Map<Id, List<Id>>()
   for at, table in sorted {
     invariant every id: Id { orders.has(id) == sorted[..at].has(id) }
+
+    // Each order so far is right, and holds no table that's to go.
     invariant are_settled(@nodes, parents, orders)
     invariant every _, order in orders { @holds_all_after(roster, order) }
 
-    prove is_ready(parents, orders, table)
     proof lists_are_held_after(self, roster, parents, orders, table)
     order = linearize(@nodes, orders, table, parents[table]) catch deadlock {
-      clash = @explain_after(deadlock, roster, table, parents[table], proof_only(orders))
-      prove @is_clash_after(clash, roster, parents, orders)
-      fail clash
+      fail @explain_after(deadlock, roster, table, parents[table], proof_only(orders))
     }
 
     proof merge_is_held_after(
@@ -446,12 +444,7 @@ fn Ancestry.sorted_names(self, ids: [Id]) -> List<Text> {
     result.has(name) == (@id_of(name) is some(id) and ids.has(id))
   }
 
-  names = @names(ids)
-  prove every name: Text {
-    names.has(name) == (@id_of(name) is some(id) and ids.has(id))
-  }
-
-  names.sorted()
+  @names(ids).sorted()
 }
 
 // Returns the tables of these names, and all that inherit from them. A name may have no table.
@@ -484,6 +477,5 @@ fn Ancestry.descendants_of(self, names: [Text]) -> Set<Id> {
   }
 
   prove every id in found { @inherits_from_named(id, names) }
-  prove found.is_empty() or found.has(found.key_at(0))
   found
 }

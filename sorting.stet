@@ -109,6 +109,4 @@ proof fn stays_sorted(parents: Map<Int, List<Int>>, tables: [Int], next: Int) {
   require is_sorted(parents, tables), parents.has(next), not tables.has(next)
   require every parent in parents[next] { not parents.has(parent) or tables.has(parent) }
   claim is_sorted(parents, tables + [next])
-
-  prove every at in 0..=tables.size { (tables + [next])[..at] == tables[..at] }
 }

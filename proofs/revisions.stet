@@ -32,22 +32,6 @@ spec fn Ancestry.are_resolved(
   }
 }
 
-proof fn roster_is_declared(
-  ancestry: Ancestry,
-  roster: Roster,
-  wanted: Map<Text, List<Text>>,
-  declared: Declared,
-) {
-  require is_closed(ancestry.nodes, roster.stale), ancestry.keeps_the_rest(roster.stale, declared)
-  require ancestry.are_wanted(wanted, roster.stale, declared)
-  require ancestry.is_numbered(roster.ids, roster.names, roster.next_id)
-  require every name: Text { roster.ids.has(name) == wanted.has(name) }
-  claim ancestry.fits(roster)
-  claim every name: Text {
-    (ancestry.id_after(roster, name) is not none) == ancestry.has_with(declared, name)
-  }
-}
-
 proof fn parents_are_declared(
   ancestry: Ancestry,
   roster: Roster,
@@ -109,12 +93,7 @@ proof fn link_is_declared(
   claim ancestry.parents_with(declared, roster.names[child]).has(roster.names[parent])
 
   names = ancestry.parents_with(declared, roster.names[child])
-  prove ancestry.id_after(roster, roster.names[child]) == child
   prove ancestry.are_named_after(roster, parents[child], names)
-  if parents[child].find(parent) is some(at) {
-    prove ancestry.id_after(roster, names[at]) == parent
-    prove names[at] == roster.names[parent]
-  }
 }
 
 proof fn heirs_are_included(nodes: Map<Id, Node>, tables: Set<Id>, id: Id) {
@@ -122,7 +101,6 @@ proof fn heirs_are_included(nodes: Map<Id, Node>, tables: Set<Id>, id: Id) {
   claim tables.has(id) or every table in nodes[id].order { not tables.has(table) }
   decreases nodes[id].order.size
 
-  follows_parents(nodes, id)
   comes_from_parents(nodes, id)
   prove every parent in nodes[id].parents {
     tables.has(parent) or every table in nodes[parent].order { not tables.has(table) }
@@ -190,12 +168,6 @@ proof fn more_are_settled(
         planned_lists(nodes, before, parents[table]),
         planned_lists(nodes, after, parents[table]),
       )
-  } by {
-    map_same(
-      parents[table],
-      parent => planned_order(nodes, before, parent),
-      parent => planned_order(nodes, after, parent),
-    )
   }
 }
 
