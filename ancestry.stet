@@ -219,11 +219,8 @@ fn Ancestry.family(self, id: Id) -> List<Id> {
   // A table's order is longer than its parents' orders.
   family.sort_by_int(table => @nodes[table].order.size)
   prove every table: Id { family.has(table) == found.has(table) }
-  prove every table, node in @nodes {
-    every parent in node.parents { is_child(@children, parent, table) }
-  }
-
   proof sorting_puts_parents_first(@nodes, family)
+  proof descendants_are_family(@nodes, id, found, family)
   family
 }
 
@@ -233,19 +230,14 @@ fn descendants(nodes: Map<Id, Node>, children: Map<Id, Set<Id>>, roots: Set<Id>)
   proved require every root in roots { nodes.has(root) }
   claim every root in roots { result.has(root) }
   claim every table in result { inherits_from_any(nodes, table, roots) }
-  claim every table in result {
-    every child in children[table] { result.has(child) }
-  }
+  claim is_closed(nodes, result)
 
   var found = copy roots, at = 0
-  prove every root in roots { inherits_from_any(nodes, root, roots) } by {
-    follows_parents(nodes, root)
-  }
-
+  proof roots_inherit(nodes, roots)
   proof subset_is_no_larger(found, nodes)
   while at < found.size {
     invariant 0 <= at <= found.size and every root in roots { found.has(root) }
-    invariant every each in found { inherits_from_any(nodes, each, roots) }
+    invariant every each in found { nodes.has(each) and inherits_from_any(nodes, each, roots) }
     invariant every i in 0..at {
       every child in children[found.key_at(i)] { found.has(child) }
     }
@@ -254,15 +246,13 @@ fn descendants(nodes: Map<Id, Node>, children: Map<Id, Set<Id>>, roots: Set<Id>)
     decreases nodes.size - at
 
     table = found.key_at(at)
-    prove every child in children[table] { inherits_from_any(nodes, child, roots) } by {
-      follows_parents(nodes, child)
-    }
-
+    proof children_inherit(nodes, children, roots, table)
     found.add_all(children[table])
     proof subset_is_no_larger(found, nodes)
     at += 1
   }
 
+  proof children_make_it_closed(nodes, children, found)
   found
 }
 
@@ -509,6 +499,8 @@ spec fn is_linked(nodes: Map<Id, Node>, children: Map<Id, Set<Id>>) -> Bool {
 }
 
 spec fn inherits_from_any(nodes: Map<Id, Node>, table: Id, roots: Set<Id>) -> Bool {
+  opaque
+
   nodes.has(table) and any root in roots { nodes[table].order.has(root) }
 }
 

@@ -224,7 +224,16 @@ fn Ancestry.explain_after(
 
   claim result.table == roster.names[table] and @is_circle_after(result, roster, parents, planned)
 
-  name_clash(deadlock, roster.names[table], parents, id => @final_name(roster, id))
+  clash = name_clash(deadlock, roster.names[table], parents, id => @final_name(roster, id))
+
+  // Each demand is true by itself. Without this, an importer's release may not find the proof.
+  prove every at, demand in clash.demands {
+    @is_made_after(demand, clash.table, roster, parents, planned)
+  } by {
+    naming_keeps_demand(self, roster, parents, planned, clash.table, deadlock.demands[at], demand)
+  }
+
+  clash
 }
 
 fn Ancestry.changed_tables(self, revision: Revision, touched: Set<Text>) -> List<Id> {
@@ -460,11 +469,6 @@ fn Ancestry.descendants_of(self, names: [Text]) -> Set<Id> {
   roots = Set.of(names.filter_map(name => @ids.get(name)))
   prove every id: Id { roots.has(id) == (@holds(id) and names.has(@name_of(id))) }
   found = descendants(@nodes, @children, roots)
-  prove every table, node in @nodes {
-    every parent in node.parents { is_child(@children, parent, table) }
-  }
-
-  prove is_closed(@nodes, found)
   prove every id, node in @nodes {
     every table in node.order { @holds(table) and (found.has(id) or not found.has(table)) }
   } by {

@@ -47,6 +47,55 @@ proof fn follows_parents(nodes: Map<Id, Node>, id: Id) {
   }
 }
 
+proof fn roots_inherit(nodes: Map<Id, Node>, roots: Set<Id>) {
+  require is_ordered(nodes), every root in roots { nodes.has(root) }
+  claim every root in roots { inherits_from_any(nodes, root, roots) } by {
+    follows_parents(nodes, root)
+  }
+}
+
+proof fn children_inherit(
+  nodes: Map<Id, Node>,
+  children: Map<Id, Set<Id>>,
+  roots: Set<Id>,
+  id: Id,
+) {
+  require is_ordered(nodes),
+    is_linked(nodes, children),
+    nodes.has(id),
+    inherits_from_any(nodes, id, roots)
+  claim every child in children[id] {
+    nodes.has(child) and inherits_from_any(nodes, child, roots)
+  } by {
+    prove is_child(children, id, child)
+    follows_parents(nodes, child)
+  }
+}
+
+proof fn children_make_it_closed(
+  nodes: Map<Id, Node>,
+  children: Map<Id, Set<Id>>,
+  tables: Set<Id>,
+) {
+  require is_linked(nodes, children), every table in tables { nodes.has(table) }
+  require every table in tables {
+    every child in children[table] { tables.has(child) }
+  }
+
+  claim is_closed(nodes, tables)
+
+  prove every table, node in nodes {
+    every parent in node.parents { is_child(children, parent, table) }
+  }
+}
+
+proof fn descendants_are_family(nodes: Map<Id, Node>, id: Id, found: Set<Id>, family: [Id]) {
+  require found.has(id), is_closed(nodes, found), has_parents_first(nodes, family)
+  require every table in found { nodes[table].order.has(id) }
+  require every table: Id { family.has(table) == found.has(table) }
+  claim is_family(nodes, id, family)
+}
+
 proof fn sorting_puts_parents_first(nodes: Map<Id, Node>, tables: [Id]) {
   require is_ordered(nodes), every table in tables { nodes.has(table) }
   require every j in 0..tables.size {

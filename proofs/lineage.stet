@@ -1,4 +1,4 @@
-// The lemma that shows a batch's report is complete.
+// The lemma that shows that a batch's report leaves out no table whose lookups change.
 part of lineage
 
 proof fn unlisted_tables_are_unchanged<K: Key + Copy + Owned, V: Owned>(

@@ -96,6 +96,29 @@ proof fn link_is_declared(
   prove ancestry.are_named_after(roster, parents[child], names)
 }
 
+proof fn naming_keeps_demand(
+  ancestry: Ancestry,
+  roster: Roster,
+  parents: [Id],
+  orders: Map<Id, List<Id>>,
+  table: Str,
+  demand: c3.Demand,
+  named: Demand,
+) {
+  spec lists = planned_lists(ancestry.nodes, orders, parents)
+
+  require demand.list < lists.size, c3.has_before(lists[demand.list], demand.first, demand.second)
+  require ancestry.id_after(roster, named.first) == demand.first
+  require ancestry.id_after(roster, named.second) == demand.second
+  require match named.source {
+    :parents_of(name) => demand.list == parents.size and name == table
+    :order_of(name) =>
+      demand.list < parents.size and ancestry.id_after(roster, name) == parents[demand.list]
+  }
+
+  claim ancestry.is_made_after(named, table, roster, parents, orders)
+}
+
 proof fn heirs_are_included(nodes: Map<Id, Node>, tables: Set<Id>, id: Id) {
   require is_ordered(nodes), is_closed(nodes, tables), nodes.has(id)
   claim tables.has(id) or every table in nodes[id].order { not tables.has(table) }
