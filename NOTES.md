@@ -35,6 +35,6 @@ None.
 - An entry overrides an inherited one even if their values are equal.
 - Adding or removing a definition forgets every remembered lookup of that key. An accepted
   `set_parents` or `remove_table` forgets them all. Replacing a value or adding a table forgets none.
-- An accepted batch forgets them all if it removes a table or leaves one with other parents.
-  Otherwise it forgets just what its `set` and `unset` steps would singly.
+- An accepted batch forgets at most what its steps would singly. A `set_parents` step forgets none if
+  the table ends with the parents that it had.
 - Only lookups that find something are remembered, and `find_next` never is.

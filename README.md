@@ -42,6 +42,8 @@ demo/main.stet is a longer example.
 | `set_parents(table, parents)` | Replaces a table's parents, and reorders its descendants. |
 | `check_parents(table, parents)` | Fails as `set_parents` would, but never makes the change. |
 | `remove_table(table)` | Removes a table that has no children, with its entries. |
+| `apply_batch(batch)` | Makes many edits as one, and reports the tables that they affect. See Batches. |
+| `check_batch(batch)` | Reports or fails as `apply_batch` would, but changes nothing, and leaves you the batch. |
 | `tables()`, `has_table(table)`, `parents(table)` | Describe the hierarchy. |
 | `order(table)` | Lists the table, and then its ancestors in C3 order. |
 | `set(table, key, value)`, `unset(table, key)` | Edit the table's own entry, and return the value that it had. |
@@ -56,15 +58,79 @@ demo/main.stet is a longer example.
 A Text key can be passed as a Str, and a List key as a slice, which is then copied for the call. A
 key that nothing defines gives none.
 
-A call that's refused changes nothing, and fails with a `Problem`, which you can print or match:
-`:unknown_table`, `:name_taken`, `:repeated_parent`, `:cycle`, `:clash`, `:has_children` or
-`:not_in_order`. A `:clash` names the table that would have no order, and a circle of demands. Each
-says that one table comes before another, and whether that's from the declared parents or from a
-parent's order. problems.stet has the details.
+A call that's refused changes nothing. Except for a batch, it fails with a `Problem`, which you can
+print or match: `:unknown_table`, `:name_taken`, `:repeated_parent`, `:cycle`, `:clash`,
+`:has_children` or `:not_in_order`. A `:clash` names the table that would have no order, and a
+circle of demands. Each says that one table comes before another, and whether that's from the
+declared parents or from a parent's order. problems.stet has the details.
 
-Each edit is checked by itself, so changes that are only consistent together can be refused one by
-one. To make them, clear the parents of those tables and all their descendants, children first. Then
-give each its parents, parents first. If the result is consistent, no step is refused.
+## Batches
+Each of those edits is checked by itself. To make many as one, as when files are reloaded, collect
+them in a `Batch`. It applies whole or not at all, and reports which tables need redrawing.
+
+```stet
+import local/lineage { Batch, Hierarchy }
+
+data ThemeFile { name: Text, parents: List<Text>, entries: List<(Text, Text)> }
+
+// The files can come in any order.
+fn reload(edit themes: Hierarchy<Text, Text>, files: [ThemeFile]) {
+  var batch = Batch<Text, Text>.new()
+  for file in files {
+    // This drops the entries that the file no longer has. The table's children stay its children.
+    if themes.has_table(file.name) { batch.remove_table(file.name) }
+    batch.add_table(file.name, file.parents)
+    for (key, value) in file.entries { batch.set(file.name, key, value) }
+  }
+
+  report = themes.apply_batch(batch) catch problem {
+    Console.print("Nothing was reloaded: {problem}")
+    return
+  }
+
+  Console.print("Redraw {(report.added + report.changed).join(", ")}")
+}
+
+fn main() {
+  var themes = Hierarchy<Text, Text>.new()
+  reload(edit themes, [
+    ThemeFile { name: "night", parents: ["dark"], entries: [] },
+    ThemeFile { name: "dark", parents: ["base"], entries: [("text", "silver")] },
+    ThemeFile { name: "base", parents: [], entries: [("text", "charcoal")] },
+  ])
+
+  reload(edit themes, [ThemeFile { name: "dark", parents: ["base"], entries: [] }])
+  reload(edit themes, [ThemeFile { name: "dark", parents: ["paper"], entries: [] }])
+  Console.print(themes.get("night", "text") else "unset")
+}
+```
+```text
+Redraw base, dark, night
+Redraw dark, night
+Nothing was reloaded: dark lists paper, which doesn't exist
+charcoal
+```
+
+A batch has `add_table`, `set_parents`, `remove_table`, `set` and `unset`, which take the same
+arguments as a hierarchy's, and only record a step. Steps count in order, so a later one wins.
+Parents are only names until the last step, and only the final hierarchy is judged. A table that's
+removed and added again starts empty, and the tables that list its name inherit from the new one.
+
+A refusal is a `BatchProblem`, which you can print or match. It's the first of these that's true:
+
+| Case | What's wrong |
+|-|-|
+| `:bad_step(BadStep { position, problem })` | This is the first step, counted from 1, that adds a `:name_taken`, edits or removes an `:unknown_table`, or has a `:repeated_parent`. |
+| `:missing_parent(MissingParent { table, parent })` | A table would list a parent that doesn't exist. |
+| `:cycle(path)` | A table would inherit from itself. |
+| `:clash(clash)` | A table would have no consistent order. |
+
+A `Report` has three sorted lists of names: `added`, `removed` and `changed`. A table that exists
+both before and after is changed if its order reads differently, or holds a table that a step added,
+set an entry in or unset one in. Values aren't compared.
+
+`apply_batch` takes the batch, even if it refuses it. If its values can't be copied and mustn't be
+lost, call `check_batch` first.
 
 ## Costs
 A remembered lookup takes constant time, and any other walks the order. `set_parents` reorders only
@@ -73,10 +139,14 @@ square of its depth. On one machine, bench/main.stet added 100,000 tables in 0.1
 5,000 in 0.6 s, with a peak of 310 MB while that chain was reordered. A remembered lookup through it
 took 30 ns.
 
+A batch's time follows its steps and the tables that they affect, and checking one takes nearly as
+long as applying it. Loading those 100,000 tables took 0.2 s and the chain 0.4 s, whether children
+or parents came first. A batch of two steps among the 100,000 took under a microsecond.
+
 Three things cost more:
 - **Linking children before their parents,** since each `set_parents` reorders all that's below it.
   A chain of 1,000 took 7 s that way, and twice as many take eight times as long. When you load a
-  hierarchy, do parents first.
+  hierarchy, use a batch, or do parents first.
 - **Thousands of parents for one table.** The time grows with the square of their number: 0.15 s for
   5,000, and 9 s for 40,000.
 - **`overrides` in a deep hierarchy,** since it walks the order for each of the table's own keys.
@@ -108,6 +178,19 @@ Three things cost more:
 - `set` and `unset` change one entry, return its earlier value, and leave the other entries and the
   hierarchy alone.
 
+**Batches**
+- A refused batch changes nothing, and its `BatchProblem` is true, names and all. It's the first bad
+  step, with its position. Or no step is bad, and it's a missing parent, a cycle or a clash that the
+  final hierarchy would have.
+- An accepted batch has no bad step, and leaves just the tables, parents and entries that its steps
+  lead to. What's proved of orders and lookups still holds, so they're those of that hierarchy,
+  however it was built.
+- Each of the report's lists has just the tables that it should. A table that's in none of them keeps
+  its order, and every table in that order keeps its entries, so it answers every lookup as before.
+- `check_batch` gives the same report or refusal as `apply_batch`.
+- A batch with no `set_parents` or `remove_table` step keeps the remembered lookups of each key that
+  it doesn't newly define or undefine in some table.
+
 **Lookups**
 - `get` and `find` give the first definition along the order, and `find_next` the first after the
   given table, or none if there isn't one.
@@ -126,14 +209,17 @@ says, and that memory doesn't run out.
 ## What's only tested
 - Which `Problem` is given when several are true, that `check_parents` gives the same one as
   `set_parents`, the `Problem` from a call that reads a table or edits an entry, and the wording.
-- That lists of tables and keys are in the order that's promised, and that they and `overrides` have
-  no repeats.
+- That a batch's missing parent is given ahead of its cycle, and that ahead of its clash, and which
+  lookups stay remembered when its `set_parents` steps change nothing.
+- That lists of tables and keys, a report's too, are in the order that's promised, and that they and
+  `overrides` have no repeats.
 - `remembered_count`, and that a new hierarchy is empty.
-- That a remembered lookup stays quick in a deep chain, and an edit among many unrelated tables.
+- That a remembered lookup stays quick in a deep chain, and an edit or a small batch among many
+  unrelated tables, and that a batch loads quickly children first.
 
-Tests compare the package with a plain model over thousands of random edits of 8 tables, and hundreds
-of 40 tables with up to 16 parents each. They compare orders with published examples, and
-test/large.stet runs 100,000 tables and a chain of 5,000. The times and the memory under Costs were
-measured by hand.
+Tests compare the package with a plain model over thousands of random edits and batches of 8 tables,
+and hundreds of edits of 40 tables with up to 16 parents each. They compare orders with published
+examples, and test/large.stet runs 100,000 tables and a chain of 5,000. The times and the memory
+under Costs were measured by hand.
 
 The overflow of a 64-bit count, such as that of the tables ever added, is checked at run time.

@@ -344,7 +344,6 @@ fn Model.parents_first(self) -> List<Text> {
   orders.keys().sorted_by(table => orders[table].size)
 }
 
-// This is the way to rearrange several tables that README.md gives.
 test "any hierarchy can become any other, if it's cleared upward and relinked downward" (
   seed: u64,
 ) {
