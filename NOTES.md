@@ -1,7 +1,9 @@
 # Notes
 
 ## Open questions
-None.
+- **Should a detach be refused if it leaves a descendant with no consistent order?** The ticket
+  doesn't say. It can happen when the table's parents were all that kept two ancestors of a
+  descendant in order, and a table further down relies on that. By rule 4, it's refused with `:clash`.
 
 ## Rules that must always hold
 1. A table comes before its parents, and its parents stay in the order that I declared.
@@ -22,6 +24,9 @@ None.
 11. After a batch, every order and lookup, remembered or not, is what I'd get by building the final
     hierarchy from scratch.
 12. A table that a batch's report doesn't list answers every lookup as before.
+13. A table that I detach has just the keys that it had or inherited, each with the same value.
+14. While a table has no parents, no edit to another table changes its answers.
+15. Detaching changes no other table's parents or own entries.
 
 ## Other rules
 - Any text is a table's name, even an empty one, and names are compared byte for byte.
@@ -34,7 +39,8 @@ None.
   descendants are listed as changed.
 - An entry overrides an inherited one even if their values are equal.
 - Adding or removing a definition forgets every remembered lookup of that key. An accepted
-  `set_parents` or `remove_table` forgets them all. Replacing a value or adding a table forgets none.
+  `set_parents` or `remove_table` forgets them all, and so does detaching a table that has parents.
+  Replacing a value or adding a table forgets none.
 - An accepted batch forgets at most what its steps would singly. A `set_parents` step forgets none if
   the table ends with the parents that it had.
 - Only lookups that find something are remembered, and `find_next` never is.
