@@ -64,6 +64,13 @@ pub fn Ancestry.order(self, id: Id) -> [Id] {
   @nodes[id].order
 }
 
+// Returns the names of a table and all of its descendants, sorted.
+pub fn Ancestry.family_names(self, id: Id) -> List<Text> {
+  proved require @holds(id)
+
+  @sorted_names(@descendants_of([@name(id)]).keys())
+}
+
 pub fn Ancestry.add(edit self, name: Str, parent_names: [Str]) -> Id fails Problem {
   claim if fails { identical(self, old self) }
   claim if fails problem { (old self).stops_adding(problem, name, parent_names) }

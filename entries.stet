@@ -40,6 +40,17 @@ pub fn Entries.put(edit self, table: Id, key: read K, take value: V) -> V? {
   @tables.get_or_insert(table, Map()).put(key, value)
 }
 
+// For each key that the table doesn't define, gives it a copy of the first value along `order`.
+pub fn Entries.copy_missing<K, V: Owned + Copy>(edit self, table: Id, order: [Id]) {
+  for owner in order {
+    for key in @keys(owner) {
+      if not @defines(table, key) and @get(owner, key) is some(value) {
+        _ = @put(table, key, value)
+      }
+    }
+  }
+}
+
 pub fn Entries.remove(edit self, table: Id, key: read K) -> V? {
   claim identical(result, (old self).get(table, key)) and @get(table, key) is none
   claim @differs_only_at(old self, table, key)

@@ -116,6 +116,23 @@ pub fn Hierarchy.check_parents(self, table: Str, parents: [Str]) fails Problem {
   @ancestry.check_parents(@ancestry.id(table), parents)
 }
 
+// Gives a table its own copy of each value that it inherits, and leaves it with no parents. It
+// returns the sorted names of the table and its descendants, or no names if it had no parents. It
+// fails with `:clash` if a descendant would be left without a consistent order.
+pub fn Hierarchy.detach<K, V: Owned + Copy>(edit self, table: Str) -> ignorable List<Text>
+    fails Problem {
+  id = @ancestry.id(table)
+  if @ancestry.parents(id).is_empty() { return [] }
+  order = copy @ancestry.order(id)
+  family = @ancestry.family_names(id)
+  @ancestry.set_parents(id, [])
+
+  // Nothing can fail from here on.
+  @entries.copy_missing(id, order)
+  @memo = Memo.new()
+  family
+}
+
 // Removes a table and its entries. It fails with `:has_children` while the table is a parent.
 pub fn Hierarchy.remove_table(edit self, table: Str) fails Problem {
   claim if fails { identical(self, old self) }
