@@ -1,5 +1,5 @@
-// Compares the package with a model that's written from SPEC.md and the ticket for batches. The
-// model keeps only what was declared, and works everything else out afresh for each question.
+// Compares the package with a model that's written from SPEC.md and the tickets. The model keeps
+// only what was declared, and works everything else out afresh for each question.
 import lineage { BadStep, Batch, BatchProblem, Clash, Definition, Hierarchy, Problem, Report }
 import random
 
@@ -574,4 +574,77 @@ test "one batch can turn any hierarchy into any other, whatever order its tables
 
   pair.compare()
   expect pair.apply_batch(steps) == "accepted" and pair.model.parents == goal.parents
+}
+
+// Detaches a table that has parents, and returns the tables to redraw.
+fn Model.detach(edit self, table: Str) -> List<Text> {
+  order = @orders()[table]
+  for key in 0..key_count {
+    if @definitions(order, key).first() is some(found) { @values[(table, key)] = found.1 }
+  }
+
+  @parents[table] = []
+  @parents.keys().filter(other => @reaches(other, table)).sorted()
+}
+
+// Detaches a table in both, and returns the kind of outcome.
+fn Pair.detach(edit self, table: Str) -> Text {
+  before = copy @tables
+  redraw = @tables.detach(table) catch problem {
+    expect @tables == before
+    if @model.parents.has(table) {
+      expect @model.objection(table, []) == kind(problem)
+      check_reason(@model.with_parents(table, []), table, problem)
+    } else {
+      expect problem == :unknown_table(table)
+    }
+
+    return kind(problem)
+  }
+
+  if @model.parents[table].is_empty() {
+    expect redraw == [] and @tables == before
+    return "unchanged"
+  }
+
+  expect redraw == @model.detach(table) and @tables.remembered_count() == 0
+  @compare()
+  "accepted"
+}
+
+test "it agrees with the model on a long walk of detaches, batches and single edits" {
+  set_time_limit(120s)
+  var rng = random.new(1), pair = Pair {}, met = Map<Text, Int>()
+  for _ in 0..3000 {
+    _ = pair.apply_batch(random_steps(edit rng, pair.model))
+    for _ in 0..4 { _ = pair.apply(random_step(edit rng)) }
+    pair.compare()
+    met.increment(pair.detach("t{rng.below(table_count)}"))
+  }
+
+  for outcome in ["accepted", "unchanged", "unknown"] { expect met[outcome] >= 100 }
+}
+
+// A detach seldom clashes among as few tables as that walk has.
+test "it agrees with the model on detaching each table of a large hierarchy" {
+  set_time_limit(120s)
+  var rng = random.new(1), met = Map<Text, Int>()
+  for _ in 0..5 {
+    var pair = Pair {}
+    for n in 0..large_table_count {
+      while not pair.tables.has_table("t{n}") {
+        _ = pair.declare("t{n}", many_parents(edit rng, n).first_items(3), is_new: true)
+      }
+
+      _ = pair.write("t{n}", rng.below(key_count), n)
+    }
+
+    pair.compare()
+    for n in 0..large_table_count {
+      var trial = copy pair
+      met.increment(trial.detach("t{n}"))
+    }
+  }
+
+  for outcome in ["accepted", "clash"] { expect met[outcome] >= 10 }
 }
