@@ -109,9 +109,29 @@ fn batches() {
   load("a chain of 5,000", chain)
 }
 
+fn detaches() {
+  var tables = Tables.new()
+  tables.add_table("root")
+  for key in 0..50 { tables.set("root", key, key) }
+  for n in 0..100_000 { tables.add_table("item {n}", ["root"]) }
+  timed("detach 10,000 of 100,000 tables that inherit 50 entries", () => {
+    for n in 0..10_000 { tables.detach("item {n * 10}") }
+  })
+
+  tables.add_table("link 0")
+  for n in 1..5000 { tables.add_table("link {n}", ["link {n - 1}"]) }
+  for key in 0..1_000_000 { tables.set("link {key % 5000}", key, key) }
+  timed("detach the end of a chain of 5,000 that has a million entries", () => {
+    tables.detach("link 4999")
+  })
+
+  timed("detach its second table", () => { tables.detach("link 1") })
+}
+
 fn main() {
   many_tables()
   deep_chain()
   many_parents()
   batches()
+  detaches()
 }

@@ -91,9 +91,58 @@ fn deep_chain_in_a_batch() {
   })
 }
 
+fn many_detaches() {
+  var tables = Tables.new()
+  tables.add_table("root")
+  for key in 0..50 { tables.set("root", key, key) }
+  for n in 0..100_000 {
+    tables.add_table("{n}", ["root"])
+    tables.remember("{n}", 1)
+  }
+
+  repeat_quickly("detaches", 10_000, n => {
+    check("only {n * 10} is redrawn", tables.detach("{n * 10}") == ["{n * 10}"])
+  })
+
+  tables.set("root", 1, 7)
+  for n in 0..100_000 {
+    (own_count, value) = if n % 10 == 0 { (50, 1) } else { (0, 7) }
+    check("{n} has {own_count} entries", tables.own_keys("{n}").size == own_count)
+    check("{n} answers {value}", tables.get("{n}", 1) == value)
+  }
+
+  // Those are too few calls to reach the limit, even if each visited every table.
+  repeat_quickly("repeated detaches", 200_000, _ => {
+    tables.set_parents("0", ["root"])
+    check("only 0 is redrawn", tables.detach("0") == ["0"])
+  })
+
+  tables.add_table("extra")
+  tables.set_parents("root", ["extra"])
+  check("the root's family is redrawn", tables.detach("root").size == 90_001)
+}
+
+// Walking the order afresh for each key would take billions of steps.
+fn detaches_in_a_deep_chain() {
+  var tables = Tables.new()
+  tables.add_table("0")
+  for n in 1..5000 { tables.add_table("{n}", ["{n - 1}"]) }
+  for key in 0..1_000_000 { tables.set("{key % 5000}", key, key) }
+  repeat_quickly("detaches in a chain", 1, _ => {
+    check("only its end is redrawn", tables.detach("4999") == ["4999"])
+    check("its lower half is redrawn", tables.detach("2499").size == 2500)
+  })
+
+  check("its end has every key", tables.own_keys("4999").size == 1_000_000)
+  check("its middle has half of them", tables.own_keys("2499").size == 500_000)
+  check("its lower half inherits the copies", tables.find("4998", 0)?.table == "2499")
+}
+
 fn main() {
   many_tables()
   deep_chain()
   many_tables_in_batches()
   deep_chain_in_a_batch()
+  many_detaches()
+  detaches_in_a_deep_chain()
 }
