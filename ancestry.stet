@@ -67,8 +67,18 @@ pub fn Ancestry.order(self, id: Id) -> [Id] {
 // Returns the names of a table and all of its descendants, sorted.
 pub fn Ancestry.family_names(self, id: Id) -> List<Text> {
   proved require @holds(id)
+  claim every name: Text {
+    result.has(name) == (@id_of(name) is some(table) and @order_of(table).has(id))
+  }
 
-  @sorted_names(@descendants_of([@name(id)]).keys())
+  found = descendants(@nodes, @children, Set.of([id]))
+  prove every table, node in @nodes { found.has(table) == node.order.has(id) } by {
+    heirs_are_included(@nodes, found, table)
+  }
+
+  family = found.keys()
+  prove every table: Id { family.has(table) == @order_of(table).has(id) }
+  @sorted_names(family)
 }
 
 pub fn Ancestry.add(edit self, name: Str, parent_names: [Str]) -> Id fails Problem {
@@ -539,4 +549,13 @@ pub proof fn order_is_consistent(ancestry: Ancestry, id: Id) {
   comes_from_parents(nodes, id)
   ancestors_are_shorter(nodes, id)
   prove every list in lists { c3.respects(order, list) } by { respects_after_first(order, list) }
+}
+
+pub proof fn root_stands_alone(ancestry: Ancestry, id: Id) {
+  require ancestry.holds(id)
+  claim if ancestry.parents_of(id).is_empty() { ancestry.order_of(id) == [id] }
+
+  order_is_consistent(ancestry, id)
+  order = ancestry.order_of(id)
+  prove if order.size > 1 { order[1] != id }
 }

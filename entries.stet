@@ -42,8 +42,37 @@ pub fn Entries.put(edit self, table: Id, key: read K, take value: V) -> V? {
 
 // For each key that the table doesn't define, gives it a copy of the first value along `order`.
 pub fn Entries.copy_missing<K, V: Owned + Copy>(edit self, table: Id, order: [Id]) {
-  for owner in order {
-    for key in @keys(owner) {
+  proved require order.first() == table
+  claim @has_first_values(old self, table, order) and @differs_only_in(old self, table)
+  claim every other: Id {
+    other == table or @has_storage(other) == (old self).has_storage(other)
+  }
+
+  for at in 1..order.size {
+    invariant @has_first_values(old self, table, order[..at]) and @differs_only_in(old self, table)
+    invariant every other: Id {
+      other == table or @has_storage(other) == (old self).has_storage(other)
+    }
+
+    owner = order[at]
+    spec before = self
+    keys = @keys(owner)
+    for done, key in keys {
+      invariant @differs_only_in(before, table)
+      invariant every other: Id {
+        other == table or @has_storage(other) == (old self).has_storage(other)
+      }
+
+      invariant every each: K {
+        identical(
+          @get(table, each),
+          before.get(
+            if keys[..done].has(each) and not before.defines(table, each) { owner } else { table },
+            each,
+          ),
+        )
+      }
+
       if not @defines(table, key) and @get(owner, key) is some(value) {
         _ = @put(table, key, value)
       }
@@ -83,6 +112,17 @@ pub spec fn Entries.is_first_owner(self, order: [Id], key: K, owner: Id) -> Bool
 
 pub spec fn Entries.has_no_owner(self, order: [Id], key: K) -> Bool {
   every table in order { not @defines(table, key) }
+}
+
+// The table defines just the keys that `order` had in `before`, each with its first value there.
+pub spec fn Entries.has_first_values(self, before: Entries<K, V>, table: Id, order: [Id]) -> Bool {
+  every key: K {
+    if order.find_where(owner => before.defines(owner, key)) is some(at) {
+      identical(@get(table, key), before.get(order[at], key))
+    } else {
+      not @defines(table, key)
+    }
+  }
 }
 
 pub spec fn Entries.differs_only_at(self, before: Entries<K, V>, table: Id, key: K) -> Bool {

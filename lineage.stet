@@ -121,11 +121,40 @@ pub fn Hierarchy.check_parents(self, table: Str, parents: [Str]) fails Problem {
 // fails with `:clash` if a descendant would be left without a consistent order.
 pub fn Hierarchy.detach<K, V: Owned + Copy>(edit self, table: Str) -> ignorable List<Text>
     fails Problem {
+  spec had_no_parents = (old self).has_parents(table, [])
+  claim if fails or had_no_parents { identical(self, old self) }
+  claim succeeds == (had_no_parents or (old self).can_reparent(table, []))
+  claim if fails problem { (old self).stops_reparenting(problem, table, []) }
+  claim if succeeds { @has_parents(table, []) }
+  claim if succeeds and @ancestry.id_of(table) is some(id) {
+    @order_of(table) == [id]
+      and @entries.has_first_values(old @entries, id, (old self).order_of(table))
+      and @entries.differs_only_in(old @entries, id)
+  }
+
+  claim every other: Text { @ancestry.id_of(other) == (old @ancestry).id_of(other) }
+  claim every other: Text {
+    other == table or @parents_of(other) == (old self).parents_of(other)
+  }
+
+  claim every other: Text {
+    (old self).has_in_order(other, table) or @order_of(other) == (old self).order_of(other)
+  }
+
+  claim if succeeds {
+    every other: Text {
+      result.has(other) == (not had_no_parents and (old self).has_in_order(other, table))
+    }
+  }
+
   id = @ancestry.id(table)
+  proof ancestry.order_is_consistent(@ancestry, id)
+  proof ancestry.root_stands_alone(@ancestry, id)
   if @ancestry.parents(id).is_empty() { return [] }
   order = copy @ancestry.order(id)
   family = @ancestry.family_names(id)
   @ancestry.set_parents(id, [])
+  proof ancestry.root_stands_alone(@ancestry, id)
 
   // Nothing can fail from here on.
   @entries.copy_missing(id, order)

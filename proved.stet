@@ -12,3 +12,14 @@ pub fn ask_once(edit tables: Hierarchy<Int, Int>, table: Str, key: Int) -> Int? 
 
   tables.get(table, key)
 }
+
+// Detaching a table neither loses, adds nor changes any of its answers.
+pub fn detach_once(edit tables: Hierarchy<Int, Int>, table: Str) fails Problem {
+  claim if succeeds {
+    every key: Int {
+      tables.find(table, key)?.value == (old tables).find(table, key)?.value
+    }
+  }
+
+  tables.detach(table)
+}
