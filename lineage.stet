@@ -613,7 +613,7 @@ spec fn Hierarchy.stops_reparenting(self, problem: Problem, table: Str, parents:
   @ancestry.stops_reparenting(problem, id, parents)
 }
 
-spec fn Hierarchy.has_parents(self, table: Str, parents: [Str]) -> Bool {
+internal spec fn Hierarchy.has_parents(self, table: Str, parents: [Str]) -> Bool {
   @ancestry.id_of(table) is some(id) and @ancestry.are_named(@ancestry.parents_of(id), parents)
 }
 
@@ -717,7 +717,7 @@ spec fn Hierarchy.is_report(
 }
 
 // The table has the same order, and each table in that has the same name and entries.
-spec fn Hierarchy.answers_as(self, before: Hierarchy<K, V>, table: Str) -> Bool {
+internal spec fn Hierarchy.answers_as(self, before: Hierarchy<K, V>, table: Str) -> Bool {
   @ancestry.id_of(table) == before.ancestry.id_of(table)
     and @order_of(table) == before.order_of(table)
     and every id in @order_of(table) {
@@ -739,4 +739,15 @@ spec fn Hierarchy.step_spares(self, step: Step<K, V>, key: K) -> Bool {
     :set(table, edited, _) => edited != key or @own_entry(table, key) is not none
     :unset(table, edited) => edited != key or @own_entry(table, key) is none
   }
+}
+
+internal proof fn root_stands_alone<K: Key + Copy + Owned, V: Owned>(
+  tables: Hierarchy<K, V>,
+  table: Str,
+) {
+  claim if tables.has_parents(table, []) {
+    tables.ancestry.id_of(table) is some(id) and tables.order_of(table) == [id]
+  }
+
+  if tables.ancestry.id_of(table) is some(id) { ancestry.root_stands_alone(tables.ancestry, id) }
 }

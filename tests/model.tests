@@ -503,7 +503,9 @@ fn Pair.apply_batch(edit self, steps: [Step]) -> Text {
       expect goal.fault() is none and report == expected_report(@model, goal, steps)
       expect @tables.remembered_count() >= before.lookups_kept(steps)
       for table in @tables.tables() {
-        if (report.added + report.changed).has(table) { continue }
+        // Only a step that names it can change the answers of a table with no parents.
+        stands_alone = goal.parents[table].is_empty() and steps.all(step => step.table() != table)
+        if not stands_alone and (report.added + report.changed).has(table) { continue }
         for key in 0..key_count {
           expect @tables.find(table, key).map(found => owned(found))
             == before.tables.find(table, key).map(found => owned(found))
