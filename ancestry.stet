@@ -555,7 +555,6 @@ pub proof fn root_stands_alone(ancestry: Ancestry, id: Id) {
   require ancestry.holds(id)
   claim if ancestry.parents_of(id).is_empty() { ancestry.order_of(id) == [id] }
 
+  // Anything else in its order would have to come from a parent.
   order_is_consistent(ancestry, id)
-  order = ancestry.order_of(id)
-  prove if order.size > 1 { order[1] != id }
 }

@@ -149,7 +149,6 @@ pub fn Hierarchy.detach<K, V: Owned + Copy>(edit self, table: Str) -> ignorable 
 
   id = @ancestry.id(table)
   proof ancestry.order_is_consistent(@ancestry, id)
-  proof ancestry.root_stands_alone(@ancestry, id)
   if @ancestry.parents(id).is_empty() { return [] }
   order = copy @ancestry.order(id)
   family = @ancestry.family_names(id)
