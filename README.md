@@ -41,6 +41,7 @@ demo/main.stet is a longer example.
 | `add_table(table, parents = [])` | Adds an empty table. Its parents have to exist, and earlier ones win. |
 | `set_parents(table, parents)` | Replaces a table's parents, and reorders its descendants. |
 | `check_parents(table, parents)` | Fails as `set_parents` would, but never makes the change. |
+| `detach(table)` | Gives a table copies of all that it inherits, and no parents. It returns the tables to redraw. See Detaching. |
 | `remove_table(table)` | Removes a table that has no children, with its entries. |
 | `apply_batch(batch)` | Makes many edits as one, and reports the tables that they affect. See Batches. |
 | `check_batch(batch)` | Reports or fails as `apply_batch` would, but changes nothing, and leaves you the batch. |
@@ -132,6 +133,43 @@ set an entry in or unset one in. Values aren't compared.
 `apply_batch` takes the batch, even if it refuses it. If its values can't be copied and mustn't be
 lost, call `check_batch` first.
 
+## Detaching
+To keep a finished table as it is while its bases go on changing, detach it. It keeps its own
+entries, gets a copy of each value that it only inherited, and is left with no parents.
+
+```stet
+import local/lineage { Hierarchy }
+
+fn main() {
+  var themes = Hierarchy<Text, Text>.new()
+  themes.add_table("base")
+  themes.add_table("dark", ["base"])
+  themes.add_table("night", ["dark"])
+  themes.set("base", "border", "thin")
+
+  redraw = themes.detach("dark")
+  Console.print("Redraw {redraw.join(", ")}")
+
+  themes.set("base", "border", "wide")
+  Console.print(themes.get("dark", "border") else "unset")
+}
+```
+```text
+Redraw dark, night
+thin
+```
+
+Its children stay its children. A copy counts like any other entry, so it may hide what a descendant
+used to get from a later parent. That's why the call returns the sorted names of the table and all
+its descendants. If the table has no parents, nothing changes and the list is empty. A detached table
+can be edited or given parents again, and the copies stay its own.
+
+Like `set_parents(table, [])`, a detach can be refused with a `:clash`. That happens if the table's
+parents were all that kept a descendant's ancestors in an order which a table further down needs.
+`check_parents(table, [])` tells you beforehand.
+
+`detach` needs values that can be copied, and isn't a step of a batch.
+
 ## Costs
 A remembered lookup takes constant time, and any other walks the order. `set_parents` reorders only
 the table and its descendants. Each table stores its whole order, so a chain's memory grows with the
@@ -142,6 +180,10 @@ took 30 ns.
 A batch's time follows its steps and the tables that they affect, and checking one takes nearly as
 long as applying it. Loading those 100,000 tables took 0.2 s and the chain 0.4 s, whether children
 or parents came first. A batch of two steps among the 100,000 took under a microsecond.
+
+A detach's time follows the table's ancestors, their entries and its descendants. Detaching 10,000 of
+100,000 tables, each of which inherited 50 entries, took 0.06 s in all. Copying a million entries
+from a chain of 5,000 took 0.15 s. Like `set_parents`, it also frees the remembered lookups.
 
 Three things cost more:
 - **Linking children before their parents,** since each `set_parents` reorders all that's below it.
@@ -191,6 +233,17 @@ Three things cost more:
 - A batch with no `set_parents` or `remove_table` step keeps the remembered lookups of each key that
   it doesn't newly define or undefine in some table.
 
+**Detaching**
+- A detached table has no parents, and its order is just itself. Its own entries are just the keys
+  that it had or inherited, each with the value that a lookup gave.
+- No other table's parents or entries change, and no order but those of the table and its
+  descendants. Those are just the tables that the call returns.
+- If the table has no parents, the call succeeds, returns no names and changes nothing, not even a
+  remembered lookup. Otherwise it succeeds just when the table exists and every table would still
+  have a C3 order. A refusal's `Problem` is true, and nothing changes.
+- While a table has no parents, no single edit to another table changes its answers. That a batch
+  doesn't either is only tested.
+
 **Lookups**
 - `get` and `find` give the first definition along the order, and `find_next` the first after the
   given table, or none if there isn't one.
@@ -211,15 +264,16 @@ says, and that memory doesn't run out.
   `set_parents`, the `Problem` from a call that reads a table or edits an entry, and the wording.
 - That a batch's missing parent is given ahead of its cycle, and that ahead of its clash, and which
   lookups stay remembered when its `set_parents` steps change nothing.
-- That lists of tables and keys, a report's too, are in the order that's promised, and that they and
-  `overrides` have no repeats.
-- `remembered_count`, and that a new hierarchy is empty.
-- That a remembered lookup stays quick in a deep chain, and an edit or a small batch among many
-  unrelated tables, and that a batch loads quickly children first.
+- That lists of tables and keys, a report's and a detach's too, are in the order that's promised, and
+  that they and `overrides` have no repeats.
+- `remembered_count`, that a detach forgets even the lookups that are still right, and that a new
+  hierarchy is empty.
+- That a remembered lookup stays quick in a deep chain, and an edit, a detach or a small batch among
+  many unrelated tables, and that a batch loads quickly children first.
 
-Tests compare the package with a plain model over thousands of random edits and batches of 8 tables,
-and hundreds of edits of 40 tables with up to 16 parents each. They compare orders with published
-examples, and test/large.stet runs 100,000 tables and a chain of 5,000. The times and the memory
-under Costs were measured by hand.
+Tests compare the package with a plain model over thousands of random edits, batches and detaches of
+8 tables, and hundreds of edits of 40 tables with up to 16 parents each. They compare orders with
+published examples, and test/large.stet runs 100,000 tables and a chain of 5,000. The times and the
+memory under Costs were measured by hand.
 
 The overflow of a 64-bit count, such as that of the tables ever added, is checked at run time.
