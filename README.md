@@ -195,6 +195,11 @@ Three things cost more:
   With 100,000 keys, it took 0.2 s at a depth of 100, and 10 s at 5,000.
 
 ## What's proved
+The proofs here are checked for Int keys and values. They assume that Stet's standard library does
+what it says, and that memory doesn't run out. Your own release proves the calls that you use again,
+for your types. That can fail, and stop the release, if your values are functions or hold one.
+REVIEWS.md has the cases.
+
 **Orders**
 - After any edits, each table's order is the C3 merge of its parents' orders and its list of parents,
   and only one order fits that description. So the table comes first, each ancestor is there once,
@@ -206,9 +211,9 @@ Three things cost more:
   allow a consistent order. `set_parents` and `check_parents` succeed just when the tables that they
   name exist and every table would have a C3 order. `remove_table` succeeds just when the table
   exists and has no children.
-- The `Problem` that those four fail with is true, names and all. A cycle's links would all exist. A
-  clash's demands are made by the parents or orders that it names, as they would be after the edit,
-  and they form a circle that no order can meet.
+- When one of those four calls is refused, its `Problem` gives a true reason and names the right
+  tables. A cycle's links would all exist. A clash's demands are made by the parents or orders that
+  it names, as they would be after the edit, and they form a circle that no order can meet.
 - A refused edit changes nothing.
 
 **Accepted edits**
@@ -221,14 +226,14 @@ Three things cost more:
   hierarchy alone.
 
 **Batches**
-- A refused batch changes nothing, and its `BatchProblem` is true, names and all. It's the first bad
-  step, with its position. Or no step is bad, and it's a missing parent, a cycle or a clash that the
-  final hierarchy would have.
+- A refused batch changes nothing. If a step is bad, the refusal gives the first such step and its
+  position. Otherwise it gives a missing parent, a cycle or a clash that the final hierarchy would
+  really have.
 - An accepted batch has no bad step, and leaves just the tables, parents and entries that its steps
   lead to. What's proved of orders and lookups still holds, so they're those of that hierarchy,
   however it was built.
-- Each of the report's lists has just the tables that it should. A table that's in none of them keeps
-  its order, and every table in that order keeps its entries, so it answers every lookup as before.
+- The report lists just the tables that were added, removed or changed. A table that it doesn't list
+  answers every lookup as before.
 - `check_batch` gives the same report or refusal as `apply_batch`.
 - A batch with no `set_parents` or `remove_table` step keeps the remembered lookups of each key that
   it doesn't newly define or undefine in some table.
@@ -248,16 +253,15 @@ Three things cost more:
 - `get` and `find` give the first definition along the order, and `find_next` the first after the
   given table, or none if there isn't one.
 - `overrides` lists just the table's entries that hide an inherited one, each with all that it hides,
-  nearest first. `keys` and `own_keys` list just the keys that they should.
-- No remembered lookup is ever out of date. `get` and `remember` remember a lookup if it finds
-  something, and it's kept until an edit that NOTES.md names, or `forget_lookups`.
+  nearest first. `own_keys` lists just the keys that the table defines, and `keys` adds those that it
+  inherits.
+- No remembered lookup is ever out of date.
+- `get` and `remember` remember a lookup if it finds something. It's forgotten only if some table
+  gains or loses that key, or by `set_parents`, `remove_table`, `detach` or `forget_lookups`.
 - `get` and `find` answer a remembered lookup without fetching or searching the table's order. The
   time that it takes is only tested.
 
 No call loops forever, and no index or internal lookup can panic.
-
-The proofs are checked for Int keys and values. They assume that Stet's standard library does what it
-says, and that memory doesn't run out.
 
 ## What's only tested
 - Which `Problem` is given when several are true, that `check_parents` gives the same one as
