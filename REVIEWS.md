@@ -80,3 +80,70 @@ release: FAILED: the claim at deps/local.lineage/entries.stet:38 isn't proved.
   two, a cycle through 5,000 tables, and a clash of 5,000 demands.
 - Each sentence under "What's proved", against its claims. In a scratch copy, `stet prove` refused an
   endless loop and a bad index that I planted in code which only `apply_batch` reaches.
+
+## 2027-01-07, at 1462df8
+A second look, where the review above didn't go. One bug, which stops a program from being released
+if it makes a claim about a lookup. No order, lookup, report or refusal was wrong.
+
+### Bugs
+**1. A program can't be released if a claim of its own is about what `find`, `find_next` or
+`overrides` returns.** This is the whole of src/main.stet, after `stet add PATH local/lineage`:
+```stet
+import local/lineage { Hierarchy, Problem }
+
+fn paint(edit themes: Hierarchy<Text, Text>, name: Str) fails Problem {
+  claim if succeeds { themes.find(name, "text") is not none }
+
+  themes.set(name, "text", "yellow")
+}
+
+fn main() {
+  var themes = Hierarchy<Text, Text>.new()
+  themes.add_table("base")
+  paint(edit themes, "base")
+}
+```
+The right answer is a release. The claim follows from what README.md calls proved of `set` and
+`find`, and the same function is proved when it's put in the package's own proved.stet. The program
+runs under `stet run`, but `stet release` builds nothing, and doesn't say which claim it lacks:
+```text
+src/main.stet:4: not proved: the prover wasn't run on it, because it assumes a claim that isn't confirmed
+release: FAILED: the claim at src/main.stet:4 isn't proved.
+```
+It's the same with Int keys and values, with `--thorough`, after `stet prove deps`, and at 02fa921,
+before batches. So are these true claims on a function that only calls `detach`: `find` gives the same
+value as before, `find_next` gives none, and `overrides` is empty. Claims about `has_table`, `parents`,
+`order`, `keys` and `own_keys` do release. I couldn't tell whether the fault is the package's or Stet's.
+
+### For the owner to decide
+- **`check_batch` doesn't always save values that can't be copied,** though README.md says to call it
+  if they mustn't be lost. No call takes a value or a step back out of a batch. I set a `unique`
+  voucher in one, and then added dark with the parents base, base. The check refused that step, and
+  still did after later steps corrected dark's parents and removed it. That batch can never be
+  applied, so its voucher can only be dropped.
+- **README.md's `reload` example lets one file silently replace another.** Two files that are both
+  named dark are refused on a first load. If dark is already loaded, they're accepted, and the first
+  one's entries are lost. The example also keeps a table whose file has been deleted.
+- **A library for Python can't pass on a `Problem` or return a `Report`.** With an `export fn` that
+  does, `stet release --lib python` says `not-exportable`, as the type "isn't pub, or that's in a
+  private module". An export that fails with a `Problem` releases for C and JavaScript, and a small
+  package of my own had no such trouble in Python. Failing with a type of your own works.
+
+### What I tried
+- Releasing importers that make every call, with 15 more pairs of key and value types. Those included
+  ranged, distinct, recursive and array keys, JSON trees, records with claims, hierarchies as values,
+  and two kinds of hierarchy in one program. All released.
+- Releasing for JavaScript, which I ran, and for Wasm and ARM, which I didn't. Importers with
+  `must terminate` or `must only panic explicitly` release. One with `must not panic` doesn't, because
+  of the 64-bit counts that README.md mentions.
+- 200 tasks that share a hierarchy, a saved copy that's restored after edits, and names with line
+  breaks and escapes in a logged refusal, which come out quoted.
+- 400,000 random edits, for gaps that README.md lists as only tested. `check_parents` gave the same
+  refusal as `set_parents` and `detach`. No batch reached another table that had no parents, or forgot
+  a lookup when its parents ended as they were. `keys` had nearer tables' first, and neither it nor
+  `overrides` had repeats.
+- Times for dense shapes: 1,000 tables that each list all their ancestors, 50 layers of 50, 20,000
+  tables of 50 parents, a cycle through a million, and a hierarchy that had shrunk from a million
+  tables. The slowest took 2.2 s.
+- Memory. It stayed at 13 MB through a million rounds of batches, refusals, detaches and removals.
+  100,000 tables with 5 million remembered lookups took 247 MB.
