@@ -1,10 +1,5 @@
 # Notes
 
-## Open questions
-- **Should a detach be refused if it leaves a descendant with no consistent order?** The ticket
-  doesn't say. It can happen when the table's parents were all that kept two ancestors of a
-  descendant in order, and a table further down relies on that. By rule 4, it's refused with `:clash`.
-
 ## Rules that must always hold
 1. A table comes before its parents, and its parents stay in the order that I declared.
 2. A table's order is the C3 order: it has each ancestor once, and never reverses a parent's order.
@@ -27,6 +22,7 @@
 13. A table that I detach has just the keys that it had or inherited, each with the same value.
 14. While a table has no parents, no edit to another table changes its answers.
 15. Detaching changes no other table's parents or own entries.
+16. A detach that would leave a descendant with no consistent order is refused with a clash.
 
 ## Other rules
 - Any text is a table's name, even an empty one, and names are compared byte for byte.

@@ -123,6 +123,24 @@ test "a detach that would leave a descendant with no order is refused, and chang
   expect themes.order("leaf") == ["leaf", "mixed", "xy", "under_y", "y", "under_x", "x"]
 }
 
+test "a detach is refused if a descendant's order would reverse the parents of one further down" {
+  var themes = Themes.new()
+  themes.add_table("base")
+  for table in ["dark", "contrast"] { themes.add_table(table, ["base"]) }
+  themes.add_table("night", ["dark", "contrast"])
+  themes.add_table("poster", ["night", "contrast", "base"])
+  themes.set("base", "border", "thin")
+  expect themes.detach("contrast") fails :clash(Clash {
+    table: "poster",
+    demands: [
+      Demand { first: "base", second: "contrast", source: :order_of("night") },
+      Demand { first: "contrast", second: "base", source: :parents_of("poster") },
+    ],
+  })
+
+  expect themes.parents("contrast") == ["base"] and themes.own_keys("contrast").is_empty()
+}
+
 test "an optional value of none is kept or copied like any other" {
   var tables = Hierarchy<Text, Int?>.new()
   tables.add_table("base")
