@@ -1,0 +1,62 @@
+#!/usr/bin/env python3
+"""Releases the programs in importers/, each as a project of its own that has added the package.
+
+A release proves the package's claims again, for the program's types and with just the code that it
+calls, so it can fail where the package's own proofs pass. Arguments pick tests by name, as in
+`slow/importers.py -k claim`.
+"""
+import shutil
+import subprocess
+import tempfile
+import unittest
+from pathlib import Path
+
+PACKAGE = Path(__file__).resolve().parent.parent
+PROGRAMS = PACKAGE / "slow" / "importers"
+
+
+def run(folder, *command, status=0):
+    done = subprocess.run(
+        command, cwd=folder, stdout=subprocess.PIPE, stderr=subprocess.STDOUT, text=True
+    )
+    assert done.returncode == status, f"{command} exited with {done.returncode}:\n{done.stdout}"
+    return done.stdout
+
+
+def source(name):
+    return (PROGRAMS / f"{name}.stet").read_text()
+
+
+class Importers(unittest.TestCase):
+    @classmethod
+    def setUpClass(cls):
+        # Adding the package is slow, so each project starts as a copy of this one.
+        cls.empty = Path(cls.enterClassContext(tempfile.TemporaryDirectory()))
+        shutil.copy(PROGRAMS / "package.stet", cls.empty)
+        (cls.empty / "src").mkdir()
+        run(cls.empty, "stet", "add", PACKAGE, "local/lineage")
+
+    def project(self, text):
+        folder = Path(self.enterContext(tempfile.TemporaryDirectory())) / "importer"
+        shutil.copytree(self.empty, folder)
+        (folder / "src" / "main.stet").write_text(text)
+        return folder
+
+    def releases(self, text, prints=()):
+        folder = self.project(text)
+        run(folder, "stet", "release")
+        self.assertEqual(run(folder, "out/main").splitlines(), list(prints))
+
+    def test_claim_about_a_found_definition(self):
+        self.releases(source("paint"))
+
+    def test_false_claim_is_refused(self):
+        folder = self.project(source("paint").replace('find(name, "text")', 'find(name, "border")'))
+        self.assertRegex(run(folder, "stet", "release", status=1), "FAILED: the claim at src/main")
+
+    def test_claims_about_a_detached_table(self):
+        self.releases(source("detach"))
+
+
+if __name__ == "__main__":
+    unittest.main(verbosity=2)
