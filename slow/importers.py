@@ -27,6 +27,10 @@ def source(name):
     return (PROGRAMS / f"{name}.stet").read_text()
 
 
+def names(folder):
+    return sorted(path.stem for path in (PROGRAMS / folder).glob("*.stet"))
+
+
 class Importers(unittest.TestCase):
     @classmethod
     def setUpClass(cls):
@@ -36,14 +40,16 @@ class Importers(unittest.TestCase):
         (cls.empty / "src").mkdir()
         run(cls.empty, "stet", "add", PACKAGE, "local/lineage")
 
-    def project(self, text):
+    def project(self, text, values=None):
         folder = Path(self.enterContext(tempfile.TemporaryDirectory())) / "importer"
         shutil.copytree(self.empty, folder)
         (folder / "src" / "main.stet").write_text(text)
+        if values:
+            (folder / "src" / "values.stet").write_text(source(f"values/{values}"))
         return folder
 
-    def releases(self, text, prints=()):
-        folder = self.project(text)
+    def releases(self, text, values=None, prints=()):
+        folder = self.project(text, values)
         run(folder, "stet", "release")
         self.assertEqual(run(folder, "out/main").splitlines(), list(prints))
 
@@ -56,6 +62,13 @@ class Importers(unittest.TestCase):
 
     def test_claims_about_a_detached_table(self):
         self.releases(source("detach"))
+
+    def test_claims_about_lookups_after_each_call(self):
+        # They're separate programs, since one that builds more of the package can hide a fault.
+        for values in names("values"):
+            for call in names("claims"):
+                with self.subTest(values=values, call=call):
+                    self.releases(source(f"claims/{call}"), values)
 
 
 if __name__ == "__main__":

@@ -1,0 +1,3 @@
+pub type Value = Int
+
+pub fn sample() -> Value { 21 }
