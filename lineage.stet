@@ -554,7 +554,9 @@ fn Hierarchy.locate(edit self, table: Id, key: read K) -> Id? {
   owner
 }
 
-fn Hierarchy.definition(self, owner: Id, key: read K) -> Definition<V>? {
+// This and `definitions` are inline for importers that only make a lookup in a claim. Their release
+// wouldn't otherwise confirm the `proved require` of a private function that it doesn't build.
+inline fn Hierarchy.definition(self, owner: Id, key: read K) -> Definition<V>? {
   from self
   proved require @ancestry.holds(owner)
 
@@ -562,13 +564,21 @@ fn Hierarchy.definition(self, owner: Id, key: read K) -> Definition<V>? {
 }
 
 // Returns the key's definitions in these tables, in the same order.
-fn Hierarchy.definitions(self, tables: [Id], key: read K) -> List<Definition<V>> {
+inline fn Hierarchy.definitions(self, tables: [Id], key: read K) -> List<Definition<V>> {
   from self
   proved require @ancestry.holds_all(tables)
   claim @are_definitions(tables, key, result)
   claim result.is_empty() == @entries.has_no_owner(tables, key)
 
-  tables.filter_map(table => @definition(table, key))
+  var found = List<Definition<V>>()
+  for at, table in tables {
+    invariant @are_definitions(tables[..at], key, found)
+    invariant found.is_empty() == @entries.has_no_owner(tables[..at], key)
+
+    if @definition(table, key) is some(definition) { found.push(definition) }
+  }
+
+  found
 }
 
 // The claims above are written in terms of these definitions, which are never compiled.
