@@ -70,6 +70,18 @@ class Importers(unittest.TestCase):
                 with self.subTest(values=values, call=call):
                     self.releases(source(f"claims/{call}"), values)
 
+    def test_values_that_hold_a_function(self):
+        self.releases(source("rules"), prints=["blade, sword", "blade, sword", "42", "22", "42"])
+
+    def test_only_a_batch_of_values_that_hold_a_function(self):
+        self.releases(source("rule_in_batch"), prints=["sword"])
+
+    def test_values_that_are_functions(self):
+        self.releases(source("functions"), prints=["42", "0 0 blade", "42", "22"])
+
+    def test_only_setting_an_entry_to_a_function(self):
+        self.releases(source("function_in_entry"), prints=["damage"])
+
 
 if __name__ == "__main__":
     unittest.main(verbosity=2)

@@ -1,0 +1,14 @@
+// Applies a batch whose values hold a function, and makes no other call.
+import local/lineage { Batch, Hierarchy }
+
+data Rule { f: fn(Int) -> Int }
+
+fn double(n: Int) -> Int { n * 2 }
+
+fn main() {
+  var items = Hierarchy<Text, Rule>.new()
+  var batch = Batch<Text, Rule>.new()
+  batch.add_table("sword")
+  batch.set("sword", "damage", Rule { f: double })
+  Console.print(items.apply_batch(batch).added.join(", "))
+}
