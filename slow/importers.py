@@ -70,6 +70,11 @@ class Importers(unittest.TestCase):
                 with self.subTest(values=values, call=call):
                     self.releases(source(f"claims/{call}"), values)
 
+    def test_every_call(self):
+        for values in names("values"):
+            with self.subTest(values=values):
+                self.releases(source("every_call"), values)
+
     def test_values_that_hold_a_function(self):
         self.releases(source("rules"), prints=["blade, sword", "blade, sword", "42", "22", "42"])
 

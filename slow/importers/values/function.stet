@@ -1,0 +1,5 @@
+pub type Value = fn(Int) -> Int
+
+fn double(n: Int) -> Int { n * 2 }
+
+pub fn sample() -> Value { double }
