@@ -1,18 +1,25 @@
 // The entries that each table defines itself. It knows nothing of parents.
+//
+// An importer's release proves these claims again for its own values, and sees less far into
+// ordinary code if those hold a function. So claims read entries only through spec functions, and
+// `get` is inline.
 import ./ancestry { Id }
 
 // A table has no map until it's given an entry.
-pub type Entries<K: Key + Copy + Owned, V: Owned> { tables: Map<Id, Map<K, V>> }
+pub type Entries<K: Key + Copy + Owned, V: Owned> { tables: Map<Id, Map<K, Held<V>>> }
+
+// The prover can follow a function into a Map and out again only if it's inside a record.
+type Held<V: Owned> { value: V }
 
 pub fn Entries.new() -> Entries<K, V> { Entries { tables: Map() } }
 
-pub fn Entries.get(self, table: Id, key: read K) -> read V? {
+pub inline fn Entries.get(self, table: Id, key: read K) -> read V? {
   from self
 
-  (try @tables.get(table)).get(key)
+  (try (try @tables.get(table)).get(key)).value
 }
 
-pub fn Entries.defines(self, table: Id, key: read K) -> Bool { @get(table, key) is not none }
+fn Entries.has(self, table: Id, key: read K) -> Bool { @get(table, key) is not none }
 
 // Returns the first table in `order` that defines the key.
 pub fn Entries.first_owner(self, order: [Id], key: read K) -> Id? {
@@ -22,7 +29,7 @@ pub fn Entries.first_owner(self, order: [Id], key: read K) -> Id? {
     @has_no_owner(order, key)
   }
 
-  order[try order.find_where(table => @defines(table, key))]
+  order[try order.find_where(table => @has(table, key))]
 }
 
 pub fn Entries.keys(self, table: Id) -> List<K> {
@@ -33,11 +40,12 @@ pub fn Entries.keys(self, table: Id) -> List<K> {
 
 // Returns the value that it replaced.
 pub fn Entries.put(edit self, table: Id, key: read K, take value: V) -> V? {
-  claim identical(result, (old self).get(table, key))
-    and identical(@get(table, key), some(old value))
+  claim identical(result, (old self).value_of(table, key))
+    and identical(@value_of(table, key), some(old value))
   claim @differs_only_at(old self, table, key)
 
-  @tables.get_or_insert(table, Map()).put(key, value)
+  held = try @tables.get_or_insert(table, Map()).put(key, Held { value })
+  take held.value
 }
 
 // For each key that the table doesn't define, gives it a copy of the first value along `order`.
@@ -65,27 +73,26 @@ pub fn Entries.copy_missing<K, V: Owned + Copy>(edit self, table: Id, order: [Id
 
       invariant every each: K {
         identical(
-          @get(table, each),
-          before.get(
+          @value_of(table, each),
+          before.value_of(
             if keys[..done].has(each) and not before.defines(table, each) { owner } else { table },
             each,
           ),
         )
       }
 
-      if not @defines(table, key) and @get(owner, key) is some(value) {
-        _ = @put(table, key, value)
-      }
+      if not @has(table, key) and @get(owner, key) is some(value) { _ = @put(table, key, value) }
     }
   }
 }
 
 pub fn Entries.remove(edit self, table: Id, key: read K) -> V? {
-  claim identical(result, (old self).get(table, key)) and @get(table, key) is none
+  claim identical(result, (old self).value_of(table, key)) and @value_of(table, key) is none
   claim @differs_only_at(old self, table, key)
 
   edit entries = try @tables.get(table)
-  entries.swap_remove(key)
+  held = try entries.swap_remove(key)
+  take held.value
 }
 
 pub fn Entries.remove_table(edit self, table: Id) {
@@ -101,6 +108,12 @@ pub fn Entries.remove_tables(edit self, tables: [Id]) {
 }
 
 // The claims are written in terms of these definitions, which are never compiled.
+
+pub spec fn Entries.value_of(self, table: Id, key: K) -> read V? {
+  (try (try @tables.get(table)).get(key)).value
+}
+
+pub spec fn Entries.defines(self, table: Id, key: K) -> Bool { @value_of(table, key) is not none }
 
 pub spec fn Entries.has_storage(self, table: Id) -> Bool { @tables.has(table) }
 
@@ -118,7 +131,7 @@ pub spec fn Entries.has_no_owner(self, order: [Id], key: K) -> Bool {
 pub spec fn Entries.has_first_values(self, before: Entries<K, V>, table: Id, order: [Id]) -> Bool {
   every key: K {
     if order.find_where(owner => before.defines(owner, key)) is some(at) {
-      identical(@get(table, key), before.get(order[at], key))
+      identical(@value_of(table, key), before.value_of(order[at], key))
     } else {
       not @defines(table, key)
     }
@@ -129,7 +142,7 @@ pub spec fn Entries.differs_only_at(self, before: Entries<K, V>, table: Id, key:
   every other_table: Id {
     every other_key: K {
       (other_table == table and other_key == key)
-        or identical(@get(other_table, other_key), before.get(other_table, other_key))
+        or identical(@value_of(other_table, other_key), before.value_of(other_table, other_key))
     }
   }
 }
@@ -137,7 +150,7 @@ pub spec fn Entries.differs_only_at(self, before: Entries<K, V>, table: Id, key:
 pub spec fn Entries.differs_only_in(self, before: Entries<K, V>, table: Id) -> Bool {
   every other: Id {
     every key: K {
-      other == table or identical(@get(other, key), before.get(other, key))
+      other == table or identical(@value_of(other, key), before.value_of(other, key))
     }
   }
 }

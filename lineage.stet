@@ -269,8 +269,8 @@ pub fn Hierarchy.set(edit self, table: Str, key: K, take value: V) -> ignorable 
   claim identical(@ancestry, old @ancestry)
   claim if @ancestry.id_of(table) is some(id) {
     succeeds
-      and identical(result, (old @entries).get(id, key))
-      and identical(@entries.get(id, key), some(old value))
+      and identical(result, (old @entries).value_of(id, key))
+      and identical(@entries.value_of(id, key), some(old value))
       and @entries.differs_only_at(old @entries, id, key)
   }
 
@@ -292,8 +292,8 @@ pub fn Hierarchy.unset(edit self, table: Str, key: K) -> ignorable V? fails Prob
   claim identical(@ancestry, old @ancestry)
   claim if @ancestry.id_of(table) is some(id) {
     succeeds
-      and identical(result, (old @entries).get(id, key))
-      and @entries.get(id, key) is none
+      and identical(result, (old @entries).value_of(id, key))
+      and @entries.value_of(id, key) is none
       and @entries.differs_only_at(old @entries, id, key)
   }
 
@@ -321,7 +321,7 @@ pub fn Hierarchy.get<K, V: Owned + Copy>(edit self, table: Str, key: K) -> V? fa
   claim if succeeds and result is not none {
     any owner in @order_of(table) {
       @entries.is_first_owner(@order_of(table), key, owner)
-        and identical(result, @entries.get(owner, key))
+        and identical(result, @entries.value_of(owner, key))
     }
   }
 
@@ -630,7 +630,7 @@ spec fn Hierarchy.is_first_definition(self, order: [Id], key: K, found: Definiti
   definition = found else return @entries.has_no_owner(order, key)
   @ancestry.id_of(definition.table) is some(owner)
     and @entries.is_first_owner(order, key, owner)
-    and @entries.get(owner, key) is some(value)
+    and @entries.value_of(owner, key) is some(value)
     and identical(value, definition.value)
 }
 
@@ -645,7 +645,7 @@ spec fn Hierarchy.ancestors_of(self, table: Id) -> [Id] {
 }
 
 spec fn Hierarchy.is_override(self, table: Id, entry: Override<K, V>) -> Bool {
-  @entries.get(table, entry.key) is some(value)
+  @entries.value_of(table, entry.key) is some(value)
     and identical(value, entry.value)
     and @are_definitions(@ancestors_of(table), entry.key, entry.hidden)
 }
@@ -654,13 +654,13 @@ spec fn Hierarchy.are_definitions(self, tables: [Id], key: K, found: [Definition
   owners = tables.filter(table => @entries.defines(table, key))
   found.size == owners.size and every at, definition in found {
     @ancestry.id_of(definition.table) == owners[at]
-      and @entries.get(owners[at], key) is some(value)
+      and @entries.value_of(owners[at], key) is some(value)
       and identical(value, definition.value)
   }
 }
 
 spec fn Hierarchy.own_entry(self, table: Str, key: K) -> read V? {
-  @entries.get(try @ancestry.id_of(table), key)
+  @entries.value_of(try @ancestry.id_of(table), key)
 }
 
 // The problem is the batch's first bad step. Or no step is bad, and it's a fault in the hierarchy
@@ -731,7 +731,7 @@ internal spec fn Hierarchy.answers_as(self, before: Hierarchy<K, V>, table: Str)
     and @order_of(table) == before.order_of(table)
     and every id in @order_of(table) {
       @ancestry.name_of(id) == before.ancestry.name_of(id) and every key: K {
-        identical(@entries.get(id, key), before.entries.get(id, key))
+        identical(@entries.value_of(id, key), before.entries.value_of(id, key))
       }
     }
 }
