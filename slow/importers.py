@@ -87,6 +87,21 @@ class Importers(unittest.TestCase):
     def test_only_setting_an_entry_to_a_function(self):
         self.releases(source("function_in_entry"), prints=["damage"])
 
+    def test_library_for_python(self):
+        folder = self.project(source("library"))
+        run(folder, "stet", "release", "src/main.stet", "--lib", "python", "-o", "dist")
+        [wheel] = folder.glob("dist/*.whl")
+        shutil.unpack_archive(wheel, folder, "zip")
+        caller = shutil.copy(PROGRAMS / "library_caller.py", folder)
+        self.assertEqual(
+            run(folder, "python3", caller).splitlines(),
+            [
+                "['base']",
+                "unknown_table('paper')",
+                "Report(added=['dark'], removed=[], changed=[])",
+            ],
+        )
+
 
 if __name__ == "__main__":
     unittest.main(verbosity=2)

@@ -1,0 +1,9 @@
+"""Calls library.stet, from the folder that its wheel is unpacked in."""
+import stet_main as library
+
+print(library.order_of("base"))
+try:
+    library.order_of("paper")
+except library.Problem as problem:
+    print(repr(problem))
+print(library.add_table("dark"))
