@@ -5,6 +5,7 @@ A release proves the package's claims again, for the program's types and with ju
 calls, so it can fail where the package's own proofs pass. Arguments pick tests by name, as in
 `slow/importers.py -k claim`.
 """
+import re
 import shutil
 import subprocess
 import tempfile
@@ -101,6 +102,28 @@ class Importers(unittest.TestCase):
                 "Report(added=['dark'], removed=[], changed=[])",
             ],
         )
+
+    def test_library_that_passes_every_type_of_data(self):
+        offered = (PACKAGE / "lineage.stet").read_text()
+        types = re.findall(r"^pub (?:type|data) (\w+) ", offered, re.M)  # All but the generic ones.
+        self.assertIn("Report", types)
+        text = "import local/lineage\n" + "".join(
+            f"\nexport fn pass_{n}(take given: lineage.{name}) -> lineage.{name} {{ given }}\n"
+            for n, name in enumerate(types)
+        )
+        for language in ["c", "go", "js", "kotlin", "python", "rust", "swift", "wasm"]:
+            with self.subTest(language=language):
+                folder = self.project(text)
+                name = "com.example.tables" if language == "kotlin" else "tables"
+                options = ["--lib", language, "--name", name, "-o", "dist"]
+                run(folder, "stet", "release", "src/main.stet", *options)
+
+    def test_inside_of_a_hierarchy_is_out_of_reach(self):
+        refusals = run(self.project(source("intruder")), "stet", "check", status=1)
+        for number, line in enumerate(source("intruder").splitlines(), 1):
+            if line.startswith("pub fn"):
+                refusal = rf"src/main.stet:{number}:\d+: error: (private-field|not-listed)"
+                self.assertRegex(refusals, refusal)
 
 
 if __name__ == "__main__":
