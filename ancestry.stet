@@ -4,6 +4,7 @@ part revisions, refusals, outcomes, proofs/ancestry, proofs/refusals, proofs/rev
 
 import ./c3
 import ./problems { BatchProblem, Clash, Demand, MissingParent, Problem }
+import ./results { Report }
 import ./sorting
 
 // Stands for a table. An id is never reused, except by a batch that removes a name and adds it

@@ -12,9 +12,10 @@ import ./batch { Step }
 import ./entries { Entries }
 import ./memo { Memo }
 import ./problems
+import ./results
 
 pub type Batch<K: Key + Copy + Owned, V: Owned> = batch.Batch<K, V>
-pub type Report = ancestry.Report
+pub type Report = results.Report
 
 pub type Problem = problems.Problem
 pub type Clash = problems.Clash

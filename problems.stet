@@ -1,5 +1,8 @@
 // Why a call was refused, as data and in words.
 
+// A library for another language can't export a type from a private module, even by a pub alias.
+pub module
+
 pub type Problem =
   | unknown_table(Text)
   | name_taken(Text)

@@ -4,15 +4,6 @@ part of ancestry
 // The parents that some tables are to have, or none for a table that's to go.
 pub type Declared = Map<Text, List<Text>?>
 
-// What a batch does to the tables. Each list of names is sorted.
-pub data Report {
-  added: List<Text>,
-  removed: List<Text>,
-  // Those that exist both before and after, if their order reads differently, or holds a table that
-  // a step added, set an entry in or unset one in. No other table's lookups change.
-  changed: List<Text>,
-}
-
 // A change to many tables. `parents` and `orders` are those of the tables that it builds.
 pub type Revision { roster: Roster, parents: Map<Id, List<Id>>, orders: Map<Id, List<Id>> }
 
