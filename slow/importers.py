@@ -88,6 +88,10 @@ class Importers(unittest.TestCase):
     def test_only_setting_an_entry_to_a_function(self):
         self.releases(source("function_in_entry"), prints=["damage"])
 
+    def test_giving_up_values_that_cannot_be_copied(self):
+        refusal = "step 2: base is listed as a parent more than once"
+        self.releases(source("vouchers"), prints=[refusal, "base gift A1", "A1"])
+
     def test_library_for_python(self):
         folder = self.project(source("library"))
         run(folder, "stet", "release", "src/main.stet", "--lib", "python", "-o", "dist")
