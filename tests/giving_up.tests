@@ -45,3 +45,30 @@ test "a batch that sets nothing returns nothing" {
   if each(false, true) { edits.add_table("base") }
   expect edits.give_up().is_empty()
 }
+
+type Call =
+  | add_table(List<Text>)
+  | set_parents(List<Text>)
+  | remove_table
+  | set(Bool, Int?)
+  | unset(Bool)
+
+// There are just two tables and two keys, so that steps often undo each other.
+test "any batch returns each value that it was given, once" (calls: List<(Bool, Call)>) {
+  var edits = Batch<Bool, Int?>.new(), given = List<Entry<Bool, Int?>>()
+  for (is_base, call) in calls {
+    table = if is_base { "base" } else { "dark" }
+    match call {
+      :add_table(parents) => edits.add_table(table, parents)
+      :set_parents(parents) => edits.set_parents(table, parents)
+      :remove_table => edits.remove_table(table)
+      :unset(key) => edits.unset(table, key)
+      :set(key, value) => {
+        edits.set(table, key, value)
+        given.push(Entry { table, key, value })
+      }
+    }
+  }
+
+  expect edits.give_up() == given
+}

@@ -27,5 +27,6 @@ fn main() {
   batch.unset("axe", "damage")
   batch.remove_table("axe")
   _ = items.check_batch(batch)
+  _ = (copy batch).give_up()
   items.apply_batch(batch)
 }
