@@ -23,6 +23,7 @@
 14. While a table has no parents, no edit to another table changes its answers.
 15. Detaching changes no other table's parents or own entries.
 16. A detach that would leave a descendant with no consistent order is refused with a clash.
+17. A batch that I give up returns each value that I put in it, exactly once.
 
 ## Other rules
 - Any text is a table's name, even an empty one, and names are compared byte for byte.

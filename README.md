@@ -131,7 +131,10 @@ both before and after is changed if its order reads differently, or holds a tabl
 set an entry in or unset one in. Values aren't compared.
 
 `apply_batch` takes the batch, even if it refuses it. If its values can't be copied and mustn't be
-lost, call `check_batch` first.
+lost, call `check_batch` first. If that fails, `batch.give_up()` ends the batch and returns an
+`Entry { table, key, value }` for each `set` step, in the order of the steps. That includes a value
+that a later step would have replaced, unset or removed with its table. You can give up any batch
+that you still hold, checked or not, and it never fails.
 
 ## Detaching
 To keep a finished table as it is while its bases go on changing, detach it. It keeps its own
@@ -237,6 +240,7 @@ REVIEWS.md has the cases.
 - `check_batch` gives the same report or refusal as `apply_batch`.
 - A batch with no `set_parents` or `remove_table` step keeps the remembered lookups of each key that
   it doesn't newly define or undefine in some table.
+- `give_up` returns the table, key and value of each `set` step, once and in order, and nothing else.
 
 **Detaching**
 - A detached table has no parents, and its order is just itself. Its own entries are just the keys

@@ -1,6 +1,7 @@
 // A list of edits, and what they add up to. Parents are only names here.
 import ./ancestry { Ancestry, Declared }
 import ./problems { BadStep, BatchProblem, Problem }
+import ./results { Entry }
 
 // Edits that a hierarchy checks or applies as one. Nothing is judged until then.
 pub type Batch<K: Key + Copy + Owned, V: Owned> { steps: List<Step<K, V>> }
@@ -65,6 +66,22 @@ pub fn Batch.unset(edit self, table: Str, key: K) {
   claim @added_to(old self) is some(:unset(name, of_key)) and name == table and of_key == key
 
   @steps.push(:unset(table, key))
+}
+
+// Ends the batch without applying it, and returns what each `set` was given, in the order of the
+// steps. That includes a value that a later step would have replaced, unset or removed.
+pub fn Batch.give_up(take self) -> List<Entry<K, V>> {
+  spec given = old self
+  claim given.sets_just(given.steps.size, result)
+
+  var entries = List<Entry<K, V>>()
+  for at, step in take @steps {
+    invariant given.sets_just(at, entries)
+
+    if take step is :set(table, key, value) { entries.push(Entry { table, key, value }) }
+  }
+
+  entries
 }
 
 // Follows the steps from this ancestry, and fails at the first bad one.
@@ -171,6 +188,19 @@ spec fn Batch.added_to(self, before: Batch<K, V>) -> read Step<K, V>? {
     @steps[count]
   } else {
     none
+  }
+}
+
+// The entries are those that the steps set, one for each, in the same order.
+spec fn Batch.sets_just(self, count: Int, entries: [Entry<K, V>]) -> Bool {
+  require 0 <= count <= @steps.size
+
+  sets = @steps[..count].filter(step => step is :set(_, _, _))
+  entries.size == sets.size and every at, entry in entries {
+    sets[at] is :set(table, key, value)
+      and entry.table == table
+      and entry.key == key
+      and identical(entry.value, value)
   }
 }
 

@@ -16,6 +16,7 @@ import ./results
 
 pub type Batch<K: Key + Copy + Owned, V: Owned> = batch.Batch<K, V>
 pub type Report = results.Report
+pub type Entry<K: Key + Copy + Owned, V: Owned> = results.Entry<K, V>
 
 pub type Problem = problems.Problem
 pub type Clash = problems.Clash

@@ -11,3 +11,6 @@ pub data Report {
   // a step added, set an entry in or unset one in. No other table's lookups change.
   changed: List<Text>,
 }
+
+// What one of a batch's steps was to set.
+pub data Entry<K: Key + Copy + Owned, V: Owned> { table: Text, key: K, value: V }

@@ -1,6 +1,6 @@
 // Checks the built package's answers at the sizes that README.md quotes, and that its work doesn't
 // grow with parts of the hierarchy that a call shouldn't visit.
-import lineage { Batch, BatchProblem, Hierarchy, Problem }
+import lineage { Batch, BatchProblem, Entry, Hierarchy, Problem }
 
 type Tables = Hierarchy<Int, Int>
 type Edits = Batch<Int, Int>
@@ -138,6 +138,20 @@ fn detaches_in_a_deep_chain() {
   check("its lower half inherits the copies", tables.find("4998", 0)?.table == "2499")
 }
 
+fn giving_up_a_long_batch() {
+  var edits = Edits.new()
+  for n in 0..1_000_000 {
+    edits.set("{n % 100}", n % 7, n)
+    edits.remove_table("{n % 100}")
+  }
+
+  entries = edits.give_up()
+  check("every value is returned", entries.size == 1_000_000)
+  for n, entry in entries {
+    check("{n} is in its place", entry == Entry { table: "{n % 100}", key: n % 7, value: n })
+  }
+}
+
 fn main() {
   many_tables()
   deep_chain()
@@ -145,4 +159,5 @@ fn main() {
   deep_chain_in_a_batch()
   many_detaches()
   detaches_in_a_deep_chain()
+  giving_up_a_long_batch()
 }
