@@ -24,6 +24,8 @@
 15. Detaching changes no other table's parents or own entries.
 16. A detach that would leave a descendant with no consistent order is refused with a clash.
 17. A batch that I give up returns each value that I put in it, exactly once.
+18. Whether a table's values are functions, or hold one, makes no difference to whether my program
+    releases.
 
 ## Other rules
 - Any text is a table's name, even an empty one, and names are compared byte for byte.

@@ -65,6 +65,9 @@ print or match: `:unknown_table`, `:name_taken`, `:repeated_parent`, `:cycle`, `
 circle of demands. Each says that one table comes before another, and whether that's from the
 declared parents or from a parent's order. problems.stet has the details.
 
+Values can be functions, or hold them. A library that you build for another language can fail with a
+`Problem` or a `BatchProblem`, and return a `Report`.
+
 ## Batches
 Each of those edits is checked by itself. To make many as one, as when files are reloaded, collect
 them in a `Batch`. It applies whole or not at all, and reports which tables need redrawing.
@@ -200,8 +203,9 @@ Three things cost more:
 ## What's proved
 The proofs here are checked for Int keys and values. They assume that Stet's standard library does
 what it says, and that memory doesn't run out. Your own release proves the calls that you use again,
-for your types. That can fail, and stop the release, if your values are functions or hold one.
-REVIEWS.md has the cases.
+for your types, and your own claims can build on them. If a claim of yours is about `check_parents` or
+`check_batch`, make that call somewhere in your program too. Otherwise the release can stop, saying
+that it "assumes a claim that isn't confirmed".
 
 **Orders**
 - After any edits, each table's order is the C3 merge of its parents' orders and its list of parents,
@@ -278,6 +282,9 @@ No call loops forever, and no index or internal lookup can panic.
   hierarchy is empty.
 - That a remembered lookup stays quick in a deep chain, and an edit, a detach or a small batch among
   many unrelated tables, and that a batch loads quickly children first.
+- That programs which import the package release. slow/importers.py tries values that are functions
+  or hold one, claims about lookups, and libraries for eight hosts. It takes some minutes, so it's
+  run by hand.
 
 Tests compare the package with a plain model over thousands of random edits, batches and detaches of
 8 tables, and hundreds of edits of 40 tables with up to 16 parents each. They compare orders with
