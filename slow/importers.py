@@ -4,6 +4,8 @@
 A release proves the package's claims again, for the program's types and with just the code that it
 calls, so it can fail where the package's own proofs pass. Arguments pick tests by name, as in
 `slow/importers.py -k claim`.
+
+The programs' names end in .in, so that stet doesn't take them for modules of the package.
 """
 import re
 import shutil
@@ -25,11 +27,11 @@ def run(folder, *command, status=0):
 
 
 def source(name):
-    return (PROGRAMS / f"{name}.stet").read_text()
+    return (PROGRAMS / f"{name}.stet.in").read_text()
 
 
 def names(folder):
-    return sorted(path.stem for path in (PROGRAMS / folder).glob("*.stet"))
+    return sorted(path.name.split(".")[0] for path in (PROGRAMS / folder).glob("*.stet.in"))
 
 
 class Importers(unittest.TestCase):
@@ -37,7 +39,7 @@ class Importers(unittest.TestCase):
     def setUpClass(cls):
         # Adding the package is slow, so each project starts as a copy of this one.
         cls.empty = Path(cls.enterClassContext(tempfile.TemporaryDirectory()))
-        shutil.copy(PROGRAMS / "package.stet", cls.empty)
+        shutil.copy(PACKAGE / "package.stet", cls.empty)
         (cls.empty / "src").mkdir()
         run(cls.empty, "stet", "add", PACKAGE, "local/lineage")
 
