@@ -1,5 +1,5 @@
 // Batches, as a caller sees them.
-import lineage { BadStep, Batch, Clash, Demand, Hierarchy, MissingParent, Report }
+import lineage { BadStep, Batch, Clash, Demand, Entry, Hierarchy, MissingParent, Report }
 
 type Themes = Hierarchy<Text, Text>
 type Edits = Batch<Text, Text>
@@ -235,4 +235,49 @@ test "an entry's step counts even if it makes no difference" {
   }
 
   expect night_themes().check_batch(edits) == only_changed(["contrast", "night"])
+}
+
+test "a single edit meets an unknown parent first, and a batch a repeated one" {
+  var themes = night_themes(), edits = Edits.new()
+  parents = ["paper", "base", "base"]
+  expect themes.add_table("print", parents) fails :unknown_table("paper")
+  expect themes.set_parents("night", parents) fails :unknown_table("paper")
+  edits.add_table("print", parents)
+  expect themes.apply_batch(edits) fails :bad_step(BadStep {
+    position: 1,
+    problem: :repeated_parent("base"),
+  })
+}
+
+test "a batch that's checked and given up forgets no lookup" {
+  var themes = night_themes(), edits = Edits.new()
+  expect themes.get("night", "text") == "yellow" and themes.remembered_count() == 1
+  edits.set("dark", "text", "white")
+  expect themes.check_batch(edits) == only_changed(["dark", "night"])
+  expect edits.give_up() is [Entry { table: "dark", key: "text", value: "white" }]
+  expect themes.remembered_count() == 1 and themes.get("night", "text") == "yellow"
+}
+
+test "a report's names are sorted byte for byte" {
+  var themes = night_themes(), edits = Edits.new()
+  for table in ["b", "B", "é", "a10", "a9"] { edits.add_table(table) }
+  expect themes.apply_batch(edits)
+    == Report { added: ["B", "a10", "a9", "b", "é"], removed: [], changed: [] }
+}
+
+test "a single edit and a batch can name different tables that they'd break" {
+  var themes = Themes.new(), edits = Edits.new()
+  for table in ["a", "b"] { themes.add_table(table) }
+  for table in ["c", "d"] { themes.add_table(table, ["a", "b"]) }
+  expect themes.check_parents("b", ["a"]) fails :clash(Clash {
+    table: "c",
+    demands: [
+      Demand { first: "a", second: "b", source: :parents_of("c") },
+      Demand { first: "b", second: "a", source: :order_of("b") },
+    ],
+  })
+
+  edits.set_parents("b", ["a"])
+  expect refusal(themes, edits)
+    == "d would have no consistent order: d lists a before b, and b's order has b before a"
 }

@@ -1,5 +1,5 @@
 // Detaching a table, as a caller sees it.
-import lineage { Clash, Definition, Demand, Hierarchy }
+import lineage { Clash, Definition, Demand, Hierarchy, NotInOrder, Problem }
 
 type Themes = Hierarchy<Text, Text>
 
@@ -150,4 +150,45 @@ test "an optional value of none is kept or copied like any other" {
   tables.set(each("middle", "leaf"), "limit", none)
   tables.detach("leaf")
   expect tables.find("leaf", "limit") is some(found) and found.value is none
+}
+
+test "detaching children first keeps the values that they showed" {
+  var themes = night_themes()
+  for table in ["night", "dark", "contrast"] { expect themes.detach(table) == [table] }
+  expect describe(themes.find("night", "text")) == "yellow from night"
+}
+
+test "detaching parents first can freeze a value that a child never showed" {
+  var themes = night_themes()
+  expect themes.detach("contrast") == ["contrast", "night"]
+  expect themes.detach("dark") == ["dark", "night"]
+  expect themes.detach("night") == ["night"]
+  expect describe(themes.find("night", "text")) == "charcoal from night"
+}
+
+test "a detached table outlives its former ancestors" {
+  var themes = night_themes()
+  themes.detach("night")
+  expect themes.find_next("night", "text", after: "dark") fails :not_in_order(NotInOrder {
+    table: "night",
+    after: "dark",
+  })
+
+  for table in ["dark", "contrast", "base"] { themes.remove_table(table) }
+  expect themes.tables() == ["night"] and themes.get("night", "text") == "yellow"
+}
+
+test "a check foretells a detach's clash, which detaching the descendant clears" {
+  var themes = night_themes()
+  themes.add_table("poster", ["night", "contrast", "base"])
+  var refusals = List<Problem>()
+  themes.check_parents("contrast", []) catch problem { refusals.push(problem) }
+  _ = themes.detach("contrast") catch problem { refusals.push(problem) }
+  expect refusals is [:clash(checked), :clash(met)] and checked == met and met.table == "poster"
+
+  themes.detach("poster")
+  expect themes.check_parents("contrast", []) succeeds
+  expect themes.detach("contrast") == ["contrast", "night"]
+  expect themes.order("night") == ["night", "dark", "base", "contrast"]
+  expect describe(themes.find("night", "text")) == "charcoal from base"
 }
