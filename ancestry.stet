@@ -1,6 +1,13 @@
 // The tables' names, parents and C3 orders. It knows nothing of their entries.
 
-part revisions, refusals, outcomes, proofs/ancestry, proofs/refusals, proofs/revisions
+part planning
+part revisions
+part refusals
+part outcomes
+part proofs/ancestry
+part proofs/planning
+part proofs/refusals
+part proofs/revisions
 
 import ./c3
 import ./problems { BatchProblem, Clash, Demand, MissingParent, Problem }
@@ -95,8 +102,9 @@ pub fn Ancestry.add(edit self, name: Str, parent_names: [Str]) -> Id fails Probl
   id = @next_id
   parents = @parent_ids(parent_names)
   order = linearize(@nodes, Map(), id, parents) catch deadlock {
-    proof lists_are_held(self, Map(), parents)
-    fail :clash(@explain(deadlock, name, parents, proof_only(Map())))
+    roster = Roster { next_id: @next_id }
+    proof lists_are_held(self, roster, Map(), parents)
+    fail :clash(@explain(deadlock, roster, name, parents, proof_only(Map())))
   }
 
   spec before = @nodes
@@ -201,6 +209,7 @@ fn Ancestry.plan(self, id: Id, new_parents: [Id]) -> Map<Id, List<Id>> fails Pro
 
   // With no cycle, the new parents keep their orders, so the table itself can be planned first.
   prove every parent in new_parents { not affected.has(parent) }
+  roster = Roster { next_id: @next_id }
   var orders = Map<Id, List<Id>>()
   proof plan_starts(@nodes, orders, id, new_parents, affected)
   for at, table in affected {
@@ -208,15 +217,15 @@ fn Ancestry.plan(self, id: Id, new_parents: [Id]) -> Map<Id, List<Id>> fails Pro
     invariant every each, order in orders { @order_of(each).has(id) and @holds_all(order) }
 
     parents = if table == id { new_parents } else { @parents(table) }
-    proof lists_are_held(self, orders, parents)
+    proof lists_are_held(self, roster, orders, parents)
     order = linearize(@nodes, orders, table, parents) catch deadlock {
-      clash = @explain(deadlock, @name(table), parents, proof_only(orders))
+      clash = @explain(deadlock, roster, @name(table), parents, proof_only(orders))
       proof plan_stops(self, orders, id, new_parents, affected, at)
       prove @is_clash(clash, id, new_parents, orders, affected[at..])
       fail :clash(clash)
     }
 
-    proof merge_is_held(self, table, planned_lists(@nodes, orders, parents), order)
+    proof merge_is_held(self, roster, table, planned_lists(@nodes, orders, parents), order)
     spec before = orders
     orders[table] = order
     proof plan_grows(@nodes, before, orders, id, new_parents, affected, at)
@@ -328,27 +337,6 @@ fn Ancestry.parent_ids(self, names: [Str]) -> List<Id> fails Problem {
   seen.into_list()
 }
 
-// Merges the parents' orders, and then the list of parents. An order in `planned` takes the place
-// of a parent's present one.
-fn linearize(nodes: Map<Id, Node>, planned: Map<Id, List<Id>>, id: Id, parents: [Id]) -> List<Id>
-    fails c3.Deadlock {
-  proved require every parent in parents { planned.has(parent) or nodes.has(parent) }
-  claim if succeeds {
-    is_linearization(id, planned_lists(nodes, planned, parents), result)
-  }
-
-  claim if fails deadlock {
-    c3.is_circle(planned_lists(nodes, planned, parents), deadlock.demands)
-  }
-
-  var lists = parents.map(parent => planned.get(parent) else nodes[parent].order)
-  lists.push(parents)
-  prove lists == planned_lists(nodes, planned, parents)
-  var order = c3.merge(lists)
-  order.insert(0, id)
-  order
-}
-
 fn apply(edit nodes: Map<Id, Node>, id: Id, take parents: List<Id>, orders: Map<Id, List<Id>>) {
   proved require nodes.has(id) and is_plan(nodes, orders, id, parents)
   claim is_ordered(nodes)
@@ -377,35 +365,6 @@ fn apply(edit nodes: Map<Id, Node>, id: Id, take parents: List<Id>, orders: Map<
   }
 
   proof applying_keeps_order(old nodes, nodes, orders, id, old parents)
-}
-
-// Puts names to a deadlock from `linearize`.
-fn Ancestry.explain(
-  self,
-  deadlock: c3.Deadlock,
-  table: Str,
-  parents: [Id],
-  planned: ProofOnly<Map<Id, List<Id>>>,
-) -> Clash {
-  proved require c3.is_circle(planned_lists(@nodes, planned, parents), deadlock.demands)
-  proved require @holds_lists(planned_lists(@nodes, planned, parents))
-  claim result.table == table and @is_circle(result, parents, planned)
-
-  name_clash(deadlock, table, parents, id => @name(id))
-}
-
-fn name_clash(deadlock: c3.Deadlock, table: Str, parents: [Id], name: fn(Id) -> Text) -> Clash {
-  demands = deadlock.demands.map(demand => Demand {
-    first: name(demand.first),
-    second: name(demand.second),
-    source: if parents.get(demand.list) is some(parent) {
-      :order_of(name(parent))
-    } else {
-      :parents_of(table)
-    },
-  })
-
-  Clash { table, demands }
 }
 
 fn link(edit children: Map<Id, Set<Id>>, child: Id, parents: [Id]) {

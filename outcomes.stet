@@ -58,41 +58,7 @@ spec fn Ancestry.is_clash_after(
   table = roster.ids.get(clash.table) else return false
   are_settled(@nodes, parents, orders)
     and is_ready(parents, orders, table)
-    and @is_circle_after(clash, roster, parents[table], orders)
-}
-
-spec fn Ancestry.is_circle_after(
-  self,
-  clash: Clash,
-  roster: Roster,
-  parents: [Id],
-  orders: Map<Id, List<Id>>,
-) -> Bool {
-  demands = clash.demands
-  demands.size > 0
-    and (every demand in demands { @is_made_after(demand, clash.table, roster, parents, orders) })
-    and (every at in 1..demands.size { demands[at - 1].second == demands[at].first })
-    and demands[demands.size - 1].second == demands[0].first
-}
-
-spec fn Ancestry.is_made_after(
-  self,
-  demand: Demand,
-  table: Str,
-  roster: Roster,
-  parents: [Id],
-  orders: Map<Id, List<Id>>,
-) -> Bool {
-  first = @id_after(roster, demand.first) else return false
-  second = @id_after(roster, demand.second) else return false
-  match demand.source {
-    :parents_of(name) => name == table and c3.has_before(parents, first, second)
-    :order_of(name) => {
-      @id_after(roster, name) is some(parent)
-        and parents.has(parent)
-        and c3.has_before(planned_order(@nodes, orders, parent), first, second)
-    }
-  }
+    and @is_circle(clash, roster, parents[table], orders)
 }
 
 // Each of the orders is the C3 order of a table that's built.

@@ -12,7 +12,7 @@ pub spec fn Ancestry.stops_adding(self, problem: Problem, name: Str, parent_name
   match problem {
     :name_taken(taken) => taken == name and @id_of(name) is not none
     :clash(clash) => {
-      clash.table == name and @is_circle(clash, @ids_of(parent_names), Map())
+      clash.table == name and @is_circle(clash, @same_tables(), @ids_of(parent_names), Map())
     }
     else => @is_bad_list(problem, parent_names)
   }
@@ -80,7 +80,7 @@ spec fn Ancestry.is_clash(
   parents = planned_parents(@nodes, table, id, new_parents)
   is_partial_plan(@nodes, orders, id, new_parents, pending)
     and (every parent in parents { not pending.has(parent) })
-    and @is_circle(clash, parents, orders)
+    and @is_circle(clash, @same_tables(), parents, orders)
 }
 
 // Each table that isn't pending has the C3 order that it would have, and so do its parents.
@@ -117,12 +117,21 @@ spec fn Ancestry.is_bad_list(self, problem: Problem, names: [Str]) -> Bool {
   }
 }
 
+// A single edit is planned among the tables that there are now.
+spec fn Ancestry.same_tables(self) -> Roster { Roster { next_id: @next_id } }
+
 // The demands lead back to where they start, and each is made by the source that it names. An order
 // in `orders` takes the place of a parent's present one.
-spec fn Ancestry.is_circle(self, clash: Clash, parents: [Id], orders: Map<Id, List<Id>>) -> Bool {
+spec fn Ancestry.is_circle(
+  self,
+  clash: Clash,
+  roster: Roster,
+  parents: [Id],
+  orders: Map<Id, List<Id>>,
+) -> Bool {
   demands = clash.demands
   demands.size > 0
-    and (every demand in demands { @is_made(demand, clash.table, parents, orders) })
+    and (every demand in demands { @is_made(demand, clash.table, roster, parents, orders) })
     and (every at in 1..demands.size { demands[at - 1].second == demands[at].first })
     and demands[demands.size - 1].second == demands[0].first
 }
@@ -131,15 +140,16 @@ spec fn Ancestry.is_made(
   self,
   demand: Demand,
   table: Str,
+  roster: Roster,
   parents: [Id],
   orders: Map<Id, List<Id>>,
 ) -> Bool {
-  first = @id_of(demand.first) else return false
-  second = @id_of(demand.second) else return false
+  first = @id_after(roster, demand.first) else return false
+  second = @id_after(roster, demand.second) else return false
   match demand.source {
     :parents_of(name) => name == table and c3.has_before(parents, first, second)
     :order_of(name) => {
-      @id_of(name) is some(parent)
+      @id_after(roster, name) is some(parent)
         and parents.has(parent)
         and c3.has_before(planned_order(@nodes, orders, parent), first, second)
     }

@@ -7,10 +7,6 @@ pub type Declared = Map<Text, List<Text>?>
 // A change to many tables. `parents` and `orders` are those of the tables that it builds.
 pub type Revision { roster: Roster, parents: Map<Id, List<Id>>, orders: Map<Id, List<Id>> }
 
-// The `stale` tables go, and those in `ids` and `names` are built. A table that's in both keeps its
-// id, so two orders read the same just when their ids are the same.
-type Roster { stale: Set<Id>, ids: Map<Text, Id>, names: Map<Id, Text>, next_id: Id }
-
 // Works out what would follow from these parents. It visits only the tables whose parents change,
 // and their descendants.
 pub fn Ancestry.revise(self, declared: Declared) -> Revision fails BatchProblem {
@@ -178,53 +174,18 @@ fn Ancestry.order_all(
     invariant are_settled(@nodes, parents, orders)
     invariant every _, order in orders { @holds_all_after(roster, order) }
 
-    proof lists_are_held_after(self, roster, parents, orders, table)
+    proof lists_are_held(self, roster, orders, parents[table])
     order = linearize(@nodes, orders, table, parents[table]) catch deadlock {
-      fail @explain_after(deadlock, roster, table, parents[table], proof_only(orders))
+      fail @explain(deadlock, roster, roster.names[table], parents[table], proof_only(orders))
     }
 
-    proof merge_is_held_after(
-      self,
-      roster,
-      table,
-      planned_lists(@nodes, orders, parents[table]),
-      order,
-    )
+    proof merge_is_held(self, roster, table, planned_lists(@nodes, orders, parents[table]), order)
     spec before = orders
     orders[table] = order
     proof more_are_settled(@nodes, parents, before, orders, table)
   }
 
   orders
-}
-
-// Like `explain`, for tables that may only be in the roster.
-fn Ancestry.explain_after(
-  self,
-  deadlock: c3.Deadlock,
-  roster: Roster,
-  table: Id,
-  parents: [Id],
-  planned: ProofOnly<Map<Id, List<Id>>>,
-) -> Clash {
-  proved require @fits(roster) and roster.names.has(table)
-  proved require c3.is_circle(planned_lists(@nodes, planned, parents), deadlock.demands)
-  proved require every list in planned_lists(@nodes, planned, parents) {
-    @holds_all_after(roster, list)
-  }
-
-  claim result.table == roster.names[table] and @is_circle_after(result, roster, parents, planned)
-
-  clash = name_clash(deadlock, roster.names[table], parents, id => @final_name(roster, id))
-
-  // Each demand is true by itself. Without this, an importer's release may not find the proof.
-  prove every at, demand in clash.demands {
-    @is_made_after(demand, clash.table, roster, parents, planned)
-  } by {
-    naming_keeps_demand(self, roster, parents, planned, clash.table, deadlock.demands[at], demand)
-  }
-
-  clash
 }
 
 fn Ancestry.changed_tables(self, revision: Revision, touched: Set<Text>) -> List<Id> {
@@ -422,13 +383,6 @@ fn Ancestry.final_id(self, roster: Roster, name: Str) -> Id? {
   if roster.ids.get(name) is some(id) { return id }
   id = try @ids.get(name)
   if roster.stale.has(id) { none } else { id }
-}
-
-fn Ancestry.final_name(self, roster: Roster, id: Id) -> Text {
-  proved require @fits(roster) and @holds_after(roster, id)
-  claim @id_after(roster, result) == id
-
-  roster.names.get(id) else @nodes[id].name
 }
 
 fn Ancestry.parent_names(self, table: Str) -> List<Text>? {

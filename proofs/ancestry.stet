@@ -256,21 +256,3 @@ proof fn subset_is_no_larger(tables: Set<Id>, nodes: Map<Id, Node>) {
 
   pigeonhole(tables.keys(), table => table, nodes.keys())
 }
-
-spec fn Ancestry.holds_lists(self, lists: [List<Id>]) -> Bool {
-  every list in lists { @holds_all(list) }
-}
-
-proof fn lists_are_held(ancestry: Ancestry, orders: Map<Id, List<Id>>, parents: List<Id>) {
-  require ancestry.holds_all(parents), every _, order in orders { ancestry.holds_all(order) }
-  claim ancestry.holds_lists(planned_lists(ancestry.nodes, orders, parents))
-
-  prove every parent in parents { ancestry.holds_all(ancestry.order_of(parent)) } by {
-    ancestors_are_shorter(ancestry.nodes, parent)
-  }
-}
-
-proof fn merge_is_held(ancestry: Ancestry, id: Id, lists: [List<Id>], order: [Id]) {
-  require ancestry.holds(id), ancestry.holds_lists(lists), is_linearization(id, lists, order)
-  claim ancestry.holds_all(order)
-}

@@ -27,7 +27,7 @@ proof fn no_merge_meets_a_clash(
   orders: Map<Id, List<Id>>,
   order: [Id],
 ) {
-  require ancestry.is_circle(clash, parents, orders)
+  require ancestry.is_circle(clash, ancestry.same_tables(), parents, orders)
   claim not c3.is_merge(planned_lists(ancestry.nodes, orders, parents), order)
 
   if c3.is_merge(planned_lists(ancestry.nodes, orders, parents), order) {

@@ -96,29 +96,6 @@ proof fn link_is_declared(
   prove ancestry.are_named_after(roster, parents[child], names)
 }
 
-proof fn naming_keeps_demand(
-  ancestry: Ancestry,
-  roster: Roster,
-  parents: [Id],
-  orders: Map<Id, List<Id>>,
-  table: Str,
-  demand: c3.Demand,
-  named: Demand,
-) {
-  spec lists = planned_lists(ancestry.nodes, orders, parents)
-
-  require demand.list < lists.size, c3.has_before(lists[demand.list], demand.first, demand.second)
-  require ancestry.id_after(roster, named.first) == demand.first
-  require ancestry.id_after(roster, named.second) == demand.second
-  require match named.source {
-    :parents_of(name) => demand.list == parents.size and name == table
-    :order_of(name) =>
-      demand.list < parents.size and ancestry.id_after(roster, name) == parents[demand.list]
-  }
-
-  claim ancestry.is_made_after(named, table, roster, parents, orders)
-}
-
 proof fn heirs_are_included(nodes: Map<Id, Node>, tables: Set<Id>, id: Id) {
   require is_ordered(nodes), is_closed(nodes, tables), nodes.has(id)
   claim tables.has(id) or every table in nodes[id].order { not tables.has(table) }
@@ -130,43 +107,6 @@ proof fn heirs_are_included(nodes: Map<Id, Node>, tables: Set<Id>, id: Id) {
   } by {
     heirs_are_included(nodes, tables, parent)
   }
-}
-
-proof fn lists_are_held_after(
-  ancestry: Ancestry,
-  roster: Roster,
-  parents: Map<Id, List<Id>>,
-  orders: Map<Id, List<Id>>,
-  table: Id,
-) {
-  require is_closed(ancestry.nodes, roster.stale),
-    ancestry.are_linked(roster, parents),
-    is_ready(parents, orders, table)
-  require every _, order in orders { ancestry.holds_all_after(roster, order) }
-  claim every list in planned_lists(ancestry.nodes, orders, parents[table]) {
-    ancestry.holds_all_after(roster, list)
-  }
-
-  prove every parent in parents[table] {
-    ancestry.holds_all_after(roster, planned_order(ancestry.nodes, orders, parent))
-  } by {
-    if not orders.has(parent) {
-      ancestors_are_shorter(ancestry.nodes, parent)
-      heirs_are_included(ancestry.nodes, roster.stale, parent)
-    }
-  }
-}
-
-proof fn merge_is_held_after(
-  ancestry: Ancestry,
-  roster: Roster,
-  id: Id,
-  lists: [List<Id>],
-  order: [Id],
-) {
-  require roster.names.has(id), is_linearization(id, lists, order)
-  require every list in lists { ancestry.holds_all_after(roster, list) }
-  claim ancestry.holds_all_after(roster, order)
 }
 
 proof fn more_are_settled(
