@@ -139,7 +139,9 @@ pub fn Ancestry.set_parents(edit self, id: Id, parent_names: [Str]) fails Proble
   // Nothing can fail from here on.
   unlink(edit @children, id, @nodes[id].parents)
   link(edit @children, id, parents)
+  spec new_parents = parents
   apply(edit @nodes, id, parents, orders)
+  proof applying_keeps_order(old self, id, new_parents, orders, @nodes)
 }
 
 pub fn Ancestry.check_parents(self, id: Id, parent_names: [Str]) fails Problem {
@@ -191,8 +193,8 @@ fn Ancestry.child_names(self, id: Id) -> List<Text> {
 
 // Works out the orders that a table and its descendants would have if it had these parents.
 fn Ancestry.plan(self, id: Id, new_parents: [Id]) -> Map<Id, List<Id>> fails Problem {
-  proved require @holds(id) and every parent in new_parents { @nodes.has(parent) }
-  claim if succeeds { is_plan(@nodes, result, id, new_parents) }
+  proved require @holds(id) and @holds_all(new_parents)
+  claim if succeeds { @is_plan_for(id, new_parents, result) }
   claim if succeeds {
     every table, _ in result { @order_of(table).has(id) }
   }
@@ -205,33 +207,12 @@ fn Ancestry.plan(self, id: Id, new_parents: [Id]) -> Map<Id, List<Id>> fails Pro
     fail :cycle(cycle)
   }
 
+  var parents = Map<Id, List<Id>>()
+  parents[id] = new_parents
+  prove is_single(parents, id, new_parents)
   affected = @family(id)
-
-  // With no cycle, the new parents keep their orders, so the table itself can be planned first.
-  prove every parent in new_parents { not affected.has(parent) }
-  roster = Roster { next_id: @next_id }
-  var orders = Map<Id, List<Id>>()
-  proof plan_starts(@nodes, orders, id, new_parents, affected)
-  for at, table in affected {
-    invariant is_planned_up_to(@nodes, orders, id, new_parents, affected, at)
-    invariant every each, order in orders { @order_of(each).has(id) and @holds_all(order) }
-
-    parents = if table == id { new_parents } else { @parents(table) }
-    proof lists_are_held(self, roster, orders, parents)
-    order = linearize(@nodes, orders, table, parents) catch deadlock {
-      clash = @explain(deadlock, roster, @name(table), parents, proof_only(orders))
-      proof plan_stops(self, orders, id, new_parents, affected, at)
-      prove @is_clash(clash, id, new_parents, orders, affected[at..])
-      fail :clash(clash)
-    }
-
-    proof merge_is_held(self, roster, table, planned_lists(@nodes, orders, parents), order)
-    spec before = orders
-    orders[table] = order
-    proof plan_grows(@nodes, before, orders, id, new_parents, affected, at)
-  }
-
-  orders
+  proof family_is_lined_up(self, id, parents, affected)
+  @order_all(Roster { next_id: @next_id }, parents, affected) catch clash { fail :clash(clash) }
 }
 
 // Returns a table and all of its descendants, with each one after its parents.
@@ -286,6 +267,11 @@ fn descendants(nodes: Map<Id, Node>, children: Map<Id, Set<Id>>, roots: Set<Id>)
 // Returns the first of these tables that is `ancestor`, or inherits from it.
 fn Ancestry.heir_among(self, tables: [Id], ancestor: Id) -> Id? {
   proved require @holds_all(tables)
+  claim if result is some(heir) {
+    tables.has(heir) and @order_of(heir).has(ancestor)
+  } else {
+    every table in tables { not @order_of(table).has(ancestor) }
+  }
 
   tables[try tables.find_where(table => @order(table).has(ancestor))]
 }
@@ -338,12 +324,11 @@ fn Ancestry.parent_ids(self, names: [Str]) -> List<Id> fails Problem {
 }
 
 fn apply(edit nodes: Map<Id, Node>, id: Id, take parents: List<Id>, orders: Map<Id, List<Id>>) {
-  proved require nodes.has(id) and is_plan(nodes, orders, id, parents)
-  claim is_ordered(nodes)
+  proved require nodes.has(id) and every table, _ in orders { nodes.has(table) }
   claim every table: Id { nodes.has(table) == (old nodes).has(table) }
   claim every table, node in nodes {
     node.name == (old nodes)[table].name
-      and node.parents == planned_parents(old nodes, table, id, old parents)
+      and node.parents == (if table == id { old parents } else { (old nodes)[table].parents })
       and node.order == planned_order(old nodes, orders, table)
   }
 
@@ -352,7 +337,7 @@ fn apply(edit nodes: Map<Id, Node>, id: Id, take parents: List<Id>, orders: Map<
     invariant every each: Id { nodes.has(each) == (old nodes).has(each) }
     invariant every each, node in nodes {
       node.name == (old nodes)[each].name
-        and node.parents == planned_parents(old nodes, each, id, old parents)
+        and node.parents == (if each == id { old parents } else { (old nodes)[each].parents })
         and node.order
           == if _rest.has(each) {
             (old nodes)[each].order
@@ -363,8 +348,6 @@ fn apply(edit nodes: Map<Id, Node>, id: Id, take parents: List<Id>, orders: Map<
 
     nodes[table].order = order
   }
-
-  proof applying_keeps_order(old nodes, nodes, orders, id, old parents)
 }
 
 fn link(edit children: Map<Id, Set<Id>>, child: Id, parents: [Id]) {

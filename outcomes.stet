@@ -35,7 +35,7 @@ pub spec fn Ancestry.stops_revising(self, problem: BatchProblem, declared: Decla
       any parents: Map<Id, List<Id>> {
         @fits(roster)
           and @describes(roster, parents, declared)
-          and any orders: Map<Id, List<Id>> { @is_clash_after(clash, roster, parents, orders) }
+          and @is_clash(clash, roster, parents)
       }
     }
   }
@@ -45,38 +45,6 @@ spec fn Ancestry.is_cycle_with(self, declared: Declared, path: [Text]) -> Bool {
   path.size >= 2
     and path[0] == path[path.size - 1]
     and every at in 1..path.size { @parents_with(declared, path[at - 1]).has(path[at]) }
-}
-
-// All of the clashing table's ancestors would have orders, and its demands quote those.
-spec fn Ancestry.is_clash_after(
-  self,
-  clash: Clash,
-  roster: Roster,
-  parents: Map<Id, List<Id>>,
-  orders: Map<Id, List<Id>>,
-) -> Bool {
-  table = roster.ids.get(clash.table) else return false
-  are_settled(@nodes, parents, orders)
-    and is_ready(parents, orders, table)
-    and @is_circle(clash, roster, parents[table], orders)
-}
-
-// Each of the orders is the C3 order of a table that's built.
-spec fn are_settled(
-  nodes: Map<Id, Node>,
-  parents: Map<Id, List<Id>>,
-  orders: Map<Id, List<Id>>,
-) -> Bool {
-  every table, order in orders {
-    is_ready(parents, orders, table)
-      and is_linearization(table, planned_lists(nodes, orders, parents[table]), order)
-  }
-}
-
-// The table is to be built, and each of its parents has been or needn't be.
-spec fn is_ready(parents: Map<Id, List<Id>>, orders: Map<Id, List<Id>>, table: Id) -> Bool {
-  parents.has(table)
-    and every parent in parents[table] { orders.has(parent) or not parents.has(parent) }
 }
 
 // Whatever inherits from one of the tables is one of them.
@@ -156,7 +124,7 @@ pub spec fn Ancestry.reaches(self, revision: Revision, declared: Declared) -> Bo
 pub spec fn Ancestry.can_commit(self, revision: Revision) -> Bool {
   @fits(revision.roster)
     and @are_linked(revision.roster, revision.parents)
-    and are_settled(@nodes, revision.parents, revision.orders)
+    and @is_plan(revision.roster, revision.parents, revision.orders)
     and every id: Id { revision.orders.has(id) == revision.parents.has(id) }
 }
 

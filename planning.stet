@@ -1,5 +1,10 @@
-// Works out the orders that a change would lead to, or the clash that stops it. Single edits and
-// batches both use it.
+// Works out the orders that a change would lead to, or the clash that stops it.
+//
+// A single edit (`plan`) and a batch (`revise`) both come here. They differ before and after:
+// - Each finds cycles and lines up the tables in its own way. That decides which cycle or clash a
+//   refusal names, so using one way for both would change answers.
+// - `apply` overwrites orders in place, while `commit` rebuilds the tables with their names and
+//   links, since a batch can add and remove some. That would slow a single edit down.
 part of ancestry
 
 // The tables that there will be after a change. The `stale` ones go, and those in `ids` and `names`
@@ -10,6 +15,49 @@ type Roster {
   ids: Map<Text, Id> = Map(),
   names: Map<Id, Text> = Map(),
   next_id: Id,
+}
+
+// Returns the new order of each table in `sorted`. A list in `parents` takes the place of a table's
+// present one.
+fn Ancestry.order_all(
+  self,
+  roster: Roster,
+  parents: Map<Id, List<Id>>,
+  sorted: [Id],
+) -> Map<Id, List<Id>> fails Clash {
+  proved require @fits(roster) and @is_lined_up(roster, parents, sorted)
+  claim if succeeds { @is_plan(roster, parents, result) }
+  claim if succeeds {
+    every id: Id { result.has(id) == sorted.has(id) }
+  }
+
+  claim if fails clash { @is_clash(clash, roster, parents) }
+
+  var orders = Map<Id, List<Id>>()
+  for at, table in sorted {
+    invariant every id: Id { orders.has(id) == sorted[..at].has(id) }
+
+    // Each order so far is right, and holds no table that's to go.
+    invariant @is_partial_plan(roster, parents, orders, sorted[at..])
+    invariant every _, order in orders { @holds_all_after(roster, order) }
+
+    listed = parents.get(table) else @nodes[table].parents
+    prove listed == planned_parents(@nodes, parents, table)
+    proof next_is_ready(self, roster, parents, sorted, at)
+    proof lists_are_held(self, roster, orders, listed)
+    order = linearize(@nodes, orders, table, listed) catch deadlock {
+      clash = @explain(deadlock, roster, @final_name(roster, table), listed, proof_only(orders))
+      prove @is_stuck_at(clash, roster, parents, orders, sorted[at..])
+      fail clash
+    }
+
+    proof merge_is_held(self, roster, table, planned_lists(@nodes, orders, listed), order)
+    spec before = orders
+    orders[table] = order
+    proof plan_grows(self, roster, parents, before, orders, sorted, at)
+  }
+
+  orders
 }
 
 // Merges the parents' orders, and then the list of parents. An order in `planned` takes the place

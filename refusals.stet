@@ -21,7 +21,13 @@ pub spec fn Ancestry.stops_adding(self, problem: Problem, name: Str, parent_name
 // With these parents for `id`, there's a way to give every table its C3 order.
 pub spec fn Ancestry.can_reparent(self, id: Id, parent_names: [Str]) -> Bool {
   @knows_all(parent_names)
-    and any orders: Map<Id, List<Id>> { is_plan(@nodes, orders, id, @ids_of(parent_names)) }
+    and any orders: Map<Id, List<Id>> { @is_plan_for(id, @ids_of(parent_names), orders) }
+}
+
+spec fn Ancestry.is_plan_for(self, id: Id, new_parents: [Id], orders: Map<Id, List<Id>>) -> Bool {
+  any parents: Map<Id, List<Id>> {
+    is_single(parents, id, new_parents) and @is_plan(@same_tables(), parents, orders)
+  }
 }
 
 pub spec fn Ancestry.stops_reparenting(
@@ -45,59 +51,52 @@ pub spec fn Ancestry.stops_removing(self, problem: Problem, id: Id) -> Bool {
   }
 }
 
-spec fn Ancestry.stops_planning(self, problem: Problem, id: Id, new_parents: List<Id>) -> Bool {
+spec fn Ancestry.stops_planning(self, problem: Problem, id: Id, new_parents: [Id]) -> Bool {
   match problem {
     :cycle(path) => @is_cycle(path, id, new_parents)
-    :clash(clash) => any orders: Map<Id, List<Id>> {
-      any pending: List<Id> { @is_clash(clash, id, new_parents, orders, pending) }
+    :clash(clash) => any parents: Map<Id, List<Id>> {
+      is_single(parents, id, new_parents) and @is_clash(clash, @same_tables(), parents)
     }
     else => false
   }
 }
 
+// The map gives new parents to just one table, as a single edit does.
+spec fn is_single(parents: Map<Id, List<Id>>, id: Id, new_parents: [Id]) -> Bool {
+  parents.has(id) and parents[id] == new_parents and every table, _ in parents { table == id }
+}
+
 // The path leads from `id` back to it, and each table would have the next as a parent.
-spec fn Ancestry.is_cycle(self, path: [Text], id: Id, new_parents: List<Id>) -> Bool {
+spec fn Ancestry.is_cycle(self, path: [Text], id: Id, new_parents: [Id]) -> Bool {
   path.size >= 2
     and @id_of(path[0]) == id
     and @id_of(path[path.size - 1]) == id
     and every at in 1..path.size {
       @id_of(path[at - 1]) is some(child)
         and @id_of(path[at]) is some(parent)
-        and planned_parents(@nodes, child, id, new_parents).has(parent)
+        and if child == id { new_parents.has(parent) } else { @parents_of(child).has(parent) }
     }
 }
 
 // All of the clashing table's ancestors would have orders, and its demands quote those.
-spec fn Ancestry.is_clash(
-  self,
-  clash: Clash,
-  id: Id,
-  new_parents: List<Id>,
-  orders: Map<Id, List<Id>>,
-  pending: [Id],
-) -> Bool {
-  table = @id_of(clash.table) else return false
-  parents = planned_parents(@nodes, table, id, new_parents)
-  is_partial_plan(@nodes, orders, id, new_parents, pending)
-    and (every parent in parents { not pending.has(parent) })
-    and @is_circle(clash, @same_tables(), parents, orders)
+spec fn Ancestry.is_clash(self, clash: Clash, roster: Roster, parents: Map<Id, List<Id>>) -> Bool {
+  any orders: Map<Id, List<Id>> {
+    any pending: List<Id> { @is_stuck_at(clash, roster, parents, orders, pending) }
+  }
 }
 
-// Each table that isn't pending has the C3 order that it would have, and so do its parents.
-spec fn is_partial_plan(
-  nodes: Map<Id, Node>,
+spec fn Ancestry.is_stuck_at(
+  self,
+  clash: Clash,
+  roster: Roster,
+  parents: Map<Id, List<Id>>,
   orders: Map<Id, List<Id>>,
-  id: Id,
-  new_parents: List<Id>,
   pending: [Id],
 ) -> Bool {
-  every table, _ in nodes {
-    pending.has(table)
-      or (is_settled(nodes, orders, id, new_parents, table)
-        and every parent in planned_parents(nodes, table, id, new_parents) {
-          not pending.has(parent)
-        })
-  }
+  table = @id_after(roster, clash.table) else return false
+  @is_partial_plan(roster, parents, orders, pending)
+    and @is_ready(roster, parents, pending, table)
+    and @is_circle(clash, roster, planned_parents(@nodes, parents, table), orders)
 }
 
 spec fn Ancestry.knows_all(self, names: [Str]) -> Bool {
@@ -156,19 +155,14 @@ spec fn Ancestry.is_made(
   }
 }
 
-// A plan gives `id` new parents, and some tables new `orders`. The rest stay as they are.
+// A plan gives some of a roster's tables new `parents` or `orders`. The rest stay as they are.
 
 spec fn planned_order(nodes: Map<Id, Node>, orders: Map<Id, List<Id>>, table: Id) -> List<Id> {
   orders.get(table) else order_in(nodes, table)
 }
 
-spec fn planned_parents(
-  nodes: Map<Id, Node>,
-  table: Id,
-  id: Id,
-  new_parents: List<Id>,
-) -> List<Id> {
-  if table == id { new_parents } else { nodes.get(table)?.parents else [] }
+spec fn planned_parents(nodes: Map<Id, Node>, parents: Map<Id, List<Id>>, table: Id) -> List<Id> {
+  parents.get(table) else (nodes.get(table)?.parents else [])
 }
 
 spec fn planned_lists(
@@ -179,26 +173,56 @@ spec fn planned_lists(
   parents.map(parent => planned_order(nodes, orders, parent)) + [parents]
 }
 
-// The table would have the right order, if `id` had the new parents and `orders` were applied.
+// The table would have the C3 order of the parents that it would have.
 spec fn is_settled(
   nodes: Map<Id, Node>,
+  parents: Map<Id, List<Id>>,
   orders: Map<Id, List<Id>>,
-  id: Id,
-  new_parents: List<Id>,
   table: Id,
 ) -> Bool {
-  lists = planned_lists(nodes, orders, planned_parents(nodes, table, id, new_parents))
+  lists = planned_lists(nodes, orders, planned_parents(nodes, parents, table))
   is_linearization(table, lists, planned_order(nodes, orders, table))
 }
 
-spec fn is_plan(
-  nodes: Map<Id, Node>,
+// Every table's parents would exist, and it would have its C3 order.
+spec fn Ancestry.is_plan(
+  self,
+  roster: Roster,
+  parents: Map<Id, List<Id>>,
   orders: Map<Id, List<Id>>,
-  id: Id,
-  new_parents: List<Id>,
 ) -> Bool {
-  (every table, _ in orders { nodes.has(table) }) and every table, _ in nodes {
-    (every parent in planned_parents(nodes, table, id, new_parents) { nodes.has(parent) })
-      and is_settled(nodes, orders, id, new_parents, table)
+  (every table, _ in orders { @holds_after(roster, table) }) and every table: Id {
+    if @holds_after(roster, table) {
+      @holds_all_after(roster, planned_parents(@nodes, parents, table))
+        and is_settled(@nodes, parents, orders, table)
+    }
+  }
+}
+
+// Each table that isn't pending has the C3 order that it would have, and so do its parents.
+spec fn Ancestry.is_partial_plan(
+  self,
+  roster: Roster,
+  parents: Map<Id, List<Id>>,
+  orders: Map<Id, List<Id>>,
+  pending: [Id],
+) -> Bool {
+  every table: Id {
+    if @holds_after(roster, table) and not pending.has(table) {
+      @is_ready(roster, parents, pending, table) and is_settled(@nodes, parents, orders, table)
+    }
+  }
+}
+
+// The table's parents would all exist, and none is still waiting for its order.
+spec fn Ancestry.is_ready(
+  self,
+  roster: Roster,
+  parents: Map<Id, List<Id>>,
+  pending: [Id],
+  table: Id,
+) -> Bool {
+  every parent in planned_parents(@nodes, parents, table) {
+    @holds_after(roster, parent) and not pending.has(parent)
   }
 }

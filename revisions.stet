@@ -27,6 +27,7 @@ pub fn Ancestry.revise(self, declared: Declared) -> Revision fails BatchProblem 
     fail :cycle(path)
   }
 
+  proof sorted_is_lined_up(self, roster, parents, sorted)
   orders = @order_all(roster, parents, sorted) catch clash { fail :clash(clash) }
   Revision { roster, parents, orders }
 }
@@ -47,12 +48,13 @@ pub fn Ancestry.commit(edit self, take revision: Revision) {
   proved require @can_commit(revision)
   claim @is_revised(old self, old revision)
 
+  spec planned = revision
   Revision { roster, parents, orders } = take revision
   relink(edit @children, @nodes, roster.stale, parents)
   replace_ids(edit @ids, @nodes, roster)
   replace_nodes(edit @nodes, roster, parents, orders)
   @next_id = roster.next_id
-  proof committing_keeps_order(old self, old revision, @nodes)
+  proof following_keeps_order(old self, planned.roster, planned.parents, planned.orders, @nodes)
 }
 
 pub fn Revision.only_adds(self) -> Bool { @roster.stale.is_empty() }
@@ -145,47 +147,6 @@ fn Ancestry.resolve(self, roster: Roster, wanted: Map<Text, List<Text>>) -> Map<
   }
 
   parents
-}
-
-// `sorted` has the tables to be built, each after its parents.
-fn Ancestry.order_all(
-  self,
-  roster: Roster,
-  parents: Map<Id, List<Id>>,
-  sorted: [Id],
-) -> Map<Id, List<Id>> fails Clash {
-  proved require @fits(roster) and @are_linked(roster, parents)
-  proved require sorting.is_sorted(parents, sorted)
-    and every id: Id { sorted.has(id) == parents.has(id) }
-  claim if succeeds { are_settled(@nodes, parents, result) }
-  claim if succeeds {
-    every id: Id { result.has(id) == parents.has(id) }
-  }
-
-  claim if fails clash {
-    any orders: Map<Id, List<Id>> { @is_clash_after(clash, roster, parents, orders) }
-  }
-
-  var orders = Map<Id, List<Id>>()
-  for at, table in sorted {
-    invariant every id: Id { orders.has(id) == sorted[..at].has(id) }
-
-    // Each order so far is right, and holds no table that's to go.
-    invariant are_settled(@nodes, parents, orders)
-    invariant every _, order in orders { @holds_all_after(roster, order) }
-
-    proof lists_are_held(self, roster, orders, parents[table])
-    order = linearize(@nodes, orders, table, parents[table]) catch deadlock {
-      fail @explain(deadlock, roster, roster.names[table], parents[table], proof_only(orders))
-    }
-
-    proof merge_is_held(self, roster, table, planned_lists(@nodes, orders, parents[table]), order)
-    spec before = orders
-    orders[table] = order
-    proof more_are_settled(@nodes, parents, before, orders, table)
-  }
-
-  orders
 }
 
 fn Ancestry.changed_tables(self, revision: Revision, touched: Set<Text>) -> List<Id> {

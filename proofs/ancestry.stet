@@ -1,21 +1,6 @@
 // The terms and lemmas that edits to an Ancestry are proved with.
 part of ancestry
 
-spec fn is_planned_up_to(
-  nodes: Map<Id, Node>,
-  orders: Map<Id, List<Id>>,
-  id: Id,
-  new_parents: List<Id>,
-  affected: [Id],
-  at: Int,
-) -> Bool {
-  0 <= at <= affected.size
-    and (every table, _ in orders { nodes.has(table) })
-    and every table, _ in nodes {
-      affected[at..].has(table) or is_settled(nodes, orders, id, new_parents, table)
-    }
-}
-
 spec fn is_family(nodes: Map<Id, Node>, id: Id, family: [Id]) -> Bool {
   family.has(id)
     and (every table in family { nodes.has(table) and nodes[table].order.has(id) })
@@ -135,76 +120,45 @@ proof fn removing_keeps_order(before: Map<Id, Node>, after: Map<Id, Node>, id: I
 }
 
 proof fn applying_keeps_order(
-  before: Map<Id, Node>,
-  after: Map<Id, Node>,
-  orders: Map<Id, List<Id>>,
+  before: Ancestry,
   id: Id,
-  new_parents: List<Id>,
+  new_parents: [Id],
+  orders: Map<Id, List<Id>>,
+  after: Map<Id, Node>,
 ) {
-  require is_plan(before, orders, id, new_parents)
-  require every table: Id { after.has(table) == before.has(table) }
+  require before.is_plan_for(id, new_parents, orders)
+  require every table: Id { after.has(table) == before.holds(table) }
   require every table, node in after {
-    node.parents == planned_parents(before, table, id, new_parents)
-      and node.order == planned_order(before, orders, table)
+    node.parents == (if table == id { new_parents } else { before.parents_of(table) })
+      and node.order == planned_order(before.nodes, orders, table)
   }
 
   claim is_ordered(after)
 
-  prove every table, node in after {
-    is_linearization(table, lists_to_merge(after, node.parents), node.order)
-  } by {
-    prove is_settled(before, orders, id, new_parents, table)
-  }
-}
-
-proof fn plan_starts(
-  nodes: Map<Id, Node>,
-  orders: Map<Id, List<Id>>,
-  id: Id,
-  new_parents: List<Id>,
-  affected: [Id],
-) {
-  require is_ordered(nodes), orders.is_empty(), affected.has(id)
-  claim is_planned_up_to(nodes, orders, id, new_parents, affected, 0)
-}
-
-proof fn plan_grows(
-  nodes: Map<Id, Node>,
-  before: Map<Id, List<Id>>,
-  after: Map<Id, List<Id>>,
-  id: Id,
-  new_parents: List<Id>,
-  affected: [Id],
-  at: Int,
-) {
-  require is_family(nodes, id, affected), every parent in new_parents { not affected.has(parent) }
-  require 0 <= at < affected.size, is_planned_up_to(nodes, before, id, new_parents, affected, at)
-
-  spec next = affected[at]
-
-  require after.has(next),
-    every other: Id {
-      other == next or identical(after.get(other), before.get(other))
+  prove every parents: Map<Id, List<Id>> {
+    if is_single(parents, id, new_parents)
+        and before.is_plan(before.same_tables(), parents, orders) {
+      is_ordered(after)
     }
-
-  require is_linearization(
-    next,
-    planned_lists(nodes, before, planned_parents(nodes, next, id, new_parents)),
-    after[next],
-  )
-
-  claim is_planned_up_to(nodes, after, id, new_parents, affected, at + 1)
-
-  prove every table, _ in nodes {
-    if not affected[at + 1..].has(table) { is_settled(nodes, after, id, new_parents, table) }
   } by {
-    parents = planned_parents(nodes, table, id, new_parents)
-    map_same(
-      parents,
-      parent => planned_order(nodes, before, parent),
-      parent => planned_order(nodes, after, parent),
-    )
+    following_keeps_order(before, before.same_tables(), parents, orders, after)
   }
+}
+
+// With no cycle, the new parents keep their orders, so the table itself can be planned first.
+proof fn family_is_lined_up(ancestry: Ancestry, id: Id, parents: Map<Id, List<Id>>, family: [Id]) {
+  require is_family(ancestry.nodes, id, family),
+    parents.has(id),
+    is_single(parents, id, parents[id])
+  require every parent in parents[id] {
+    ancestry.holds(parent) and not ancestry.order_of(parent).has(id)
+  }
+
+  claim ancestry.is_lined_up(ancestry.same_tables(), parents, family)
+
+  prove every parent in parents[id] { not family.has(parent) }
+
+  plan_starts(ancestry, ancestry.same_tables(), parents, family)
 }
 
 proof fn comes_from_parents(nodes: Map<Id, Node>, id: Id) {

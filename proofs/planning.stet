@@ -1,6 +1,19 @@
 // The terms and lemmas that planning is proved with.
 part of ancestry
 
+// `sorted` has every table that needs a new order, each after its parents.
+spec fn Ancestry.is_lined_up(
+  self,
+  roster: Roster,
+  parents: Map<Id, List<Id>>,
+  sorted: [Id],
+) -> Bool {
+  @is_partial_plan(roster, parents, Map(), sorted)
+    and (every id, _ in roster.names { sorted.has(id) and parents.has(id) })
+    and @holds_all_after(roster, sorted)
+    and every at, table in sorted { @is_ready(roster, parents, sorted[at..], table) }
+}
+
 spec fn Ancestry.holds_lists(self, roster: Roster, lists: [List<Id>]) -> Bool {
   every list in lists { @holds_all_after(roster, list) }
 }
@@ -53,4 +66,113 @@ proof fn naming_keeps_demand(
   }
 
   claim ancestry.is_made(named, table, roster, parents, orders)
+}
+
+proof fn plan_starts(
+  ancestry: Ancestry,
+  roster: Roster,
+  parents: Map<Id, List<Id>>,
+  pending: [Id],
+) {
+  require every table: Id {
+    if ancestry.holds_after(roster, table) and not pending.has(table) {
+      ancestry.holds(table)
+        and not parents.has(table)
+        and ancestry.is_ready(roster, parents, pending, table)
+    }
+  }
+
+  claim ancestry.is_partial_plan(roster, parents, Map(), pending)
+
+  prove every _, node in ancestry.nodes {
+    identical(
+      planned_lists(ancestry.nodes, Map(), node.parents),
+      lists_to_merge(ancestry.nodes, node.parents),
+    )
+  }
+}
+
+proof fn next_is_ready(
+  ancestry: Ancestry,
+  roster: Roster,
+  parents: Map<Id, List<Id>>,
+  sorted: [Id],
+  at: Int,
+) {
+  require ancestry.is_lined_up(roster, parents, sorted), 0 <= at < sorted.size
+  claim ancestry.is_ready(roster, parents, sorted[at..], sorted[at])
+  claim every parent in planned_parents(ancestry.nodes, parents, sorted[at]) {
+    sorted[..at].has(parent) or not roster.names.has(parent)
+  }
+}
+
+proof fn plan_grows(
+  ancestry: Ancestry,
+  roster: Roster,
+  parents: Map<Id, List<Id>>,
+  before: Map<Id, List<Id>>,
+  after: Map<Id, List<Id>>,
+  sorted: [Id],
+  at: Int,
+) {
+  require 0 <= at < sorted.size, ancestry.is_partial_plan(roster, parents, before, sorted[at..])
+
+  spec nodes = ancestry.nodes
+  spec next = sorted[at]
+
+  require ancestry.is_ready(roster, parents, sorted[at..], next), after.has(next)
+  require every other: Id {
+    other == next or identical(after.get(other), before.get(other))
+  }
+
+  require is_linearization(
+    next,
+    planned_lists(nodes, before, planned_parents(nodes, parents, next)),
+    after[next],
+  )
+
+  claim ancestry.is_partial_plan(roster, parents, after, sorted[at + 1..])
+
+  prove every table: Id {
+    if ancestry.holds_after(roster, table) and not sorted[at + 1..].has(table) {
+      ancestry.is_ready(roster, parents, sorted[at..], table)
+        and is_settled(nodes, parents, after, table)
+    }
+  } by {
+    prove table == next or not sorted[at..].has(table)
+    prove not planned_parents(nodes, parents, table).has(next)
+    map_same(
+      planned_parents(nodes, parents, table),
+      parent => planned_order(nodes, before, parent),
+      parent => planned_order(nodes, after, parent),
+    )
+  }
+}
+
+proof fn following_keeps_order(
+  before: Ancestry,
+  roster: Roster,
+  parents: Map<Id, List<Id>>,
+  orders: Map<Id, List<Id>>,
+  after: Map<Id, Node>,
+) {
+  require before.is_plan(roster, parents, orders)
+  require every table: Id { after.has(table) == before.holds_after(roster, table) }
+  require every table, node in after {
+    node.parents == planned_parents(before.nodes, parents, table)
+      and node.order == planned_order(before.nodes, orders, table)
+  }
+
+  claim is_ordered(after)
+
+  prove every table, node in after {
+    is_linearization(table, lists_to_merge(after, node.parents), node.order)
+  } by {
+    prove is_settled(before.nodes, parents, orders, table)
+    prove every parent in node.parents { after.has(parent) }
+    prove identical(
+      lists_to_merge(after, node.parents),
+      planned_lists(before.nodes, orders, node.parents),
+    )
+  }
 }

@@ -85,14 +85,15 @@ proof fn refusals_rule_out_adding(ancestry: Ancestry, name: Str, names: [Str]) {
 }
 
 proof fn parents_are_shorter(
-  nodes: Map<Id, Node>,
+  ancestry: Ancestry,
+  parents: Map<Id, List<Id>>,
   orders: Map<Id, List<Id>>,
-  id: Id,
-  new_parents: List<Id>,
   table: Id,
 ) {
-  require is_plan(nodes, orders, id, new_parents), nodes.has(table)
-  claim every parent in planned_parents(nodes, table, id, new_parents) {
+  require ancestry.is_plan(ancestry.same_tables(), parents, orders), ancestry.holds(table)
+
+  spec nodes = ancestry.nodes
+  claim every parent in planned_parents(nodes, parents, table) {
     nodes.has(parent)
       and planned_order(nodes, orders, parent).size < planned_order(nodes, orders, table).size
   }
@@ -103,20 +104,21 @@ proof fn no_plan_has_a_cycle(
   ancestry: Ancestry,
   path: [Text],
   id: Id,
-  new_parents: List<Id>,
+  parents: Map<Id, List<Id>>,
   orders: Map<Id, List<Id>>,
   at: Int,
 ) {
-  require ancestry.is_cycle(path, id, new_parents), 1 <= at < path.size
-  require is_plan(ancestry.nodes, orders, id, new_parents)
+  require parents.has(id), is_single(parents, id, parents[id])
+  require ancestry.is_cycle(path, id, parents[id]), 1 <= at < path.size
+  require ancestry.is_plan(ancestry.same_tables(), parents, orders)
   claim planned_order(ancestry.nodes, orders, ancestry.id_of(path[at]) else -1).size
     < planned_order(ancestry.nodes, orders, id).size
 
   if at > 1 {
-    no_plan_has_a_cycle(ancestry, path, id, new_parents, orders, at - 1)
+    no_plan_has_a_cycle(ancestry, path, id, parents, orders, at - 1)
   }
 
-  parents_are_shorter(ancestry.nodes, orders, id, new_parents, ancestry.id_of(path[at - 1]) else -1)
+  parents_are_shorter(ancestry, parents, orders, ancestry.id_of(path[at - 1]) else -1)
 }
 
 proof fn linearization_is_unique(id: Id, lists: [List<Id>], one: [Id], other: [Id]) {
@@ -128,32 +130,36 @@ proof fn linearization_is_unique(id: Id, lists: [List<Id>], one: [Id], other: [I
 
 // As far as a partial plan has got, any whole plan has the same orders.
 proof fn plans_agree(
-  nodes: Map<Id, Node>,
+  ancestry: Ancestry,
+  parents: Map<Id, List<Id>>,
   partial: Map<Id, List<Id>>,
-  whole: Map<Id, List<Id>>,
-  id: Id,
-  new_parents: List<Id>,
   pending: [Id],
+  whole: Map<Id, List<Id>>,
   table: Id,
 ) {
-  require is_partial_plan(nodes, partial, id, new_parents, pending)
-  require is_plan(nodes, whole, id, new_parents), nodes.has(table), not pending.has(table)
+  spec nodes = ancestry.nodes
+
+  require ancestry.is_partial_plan(ancestry.same_tables(), parents, partial, pending)
+  require ancestry.is_plan(ancestry.same_tables(), parents, whole)
+  require nodes.has(table), not pending.has(table)
+
   claim planned_order(nodes, partial, table) == planned_order(nodes, whole, table)
+
   decreases planned_order(nodes, whole, table).size
 
-  parents = planned_parents(nodes, table, id, new_parents)
+  listed = planned_parents(nodes, parents, table)
 
   // This is why the induction ends.
-  parents_are_shorter(nodes, whole, id, new_parents, table)
-  prove every parent in parents {
+  parents_are_shorter(ancestry, parents, whole, table)
+  prove every parent in listed {
     planned_order(nodes, partial, parent) == planned_order(nodes, whole, parent)
   } by {
-    plans_agree(nodes, partial, whole, id, new_parents, pending, parent)
+    plans_agree(ancestry, parents, partial, pending, whole, parent)
   }
 
   linearization_is_unique(
     table,
-    planned_lists(nodes, whole, parents),
+    planned_lists(nodes, whole, listed),
     planned_order(nodes, partial, table),
     planned_order(nodes, whole, table),
   )
@@ -162,29 +168,67 @@ proof fn plans_agree(
 proof fn no_plan_has_a_clash(
   ancestry: Ancestry,
   clash: Clash,
-  id: Id,
-  new_parents: List<Id>,
+  parents: Map<Id, List<Id>>,
   partial: Map<Id, List<Id>>,
   pending: [Id],
   whole: Map<Id, List<Id>>,
 ) {
-  require ancestry.is_clash(clash, id, new_parents, partial, pending)
-  claim not is_plan(ancestry.nodes, whole, id, new_parents)
+  require ancestry.is_stuck_at(clash, ancestry.same_tables(), parents, partial, pending)
+  claim not ancestry.is_plan(ancestry.same_tables(), parents, whole)
 
   nodes = ancestry.nodes
   table = ancestry.id_of(clash.table) else -1
-  parents = planned_parents(nodes, table, id, new_parents)
-  if is_plan(nodes, whole, id, new_parents) {
-    prove every parent in parents {
+  listed = planned_parents(nodes, parents, table)
+  if ancestry.is_plan(ancestry.same_tables(), parents, whole) {
+    prove every parent in listed {
       planned_order(nodes, partial, parent) == planned_order(nodes, whole, parent)
     } by {
-      plans_agree(nodes, partial, whole, id, new_parents, pending, parent)
+      plans_agree(ancestry, parents, partial, pending, whole, parent)
     }
 
-    prove identical(planned_lists(nodes, partial, parents), planned_lists(nodes, whole, parents))
-    prove is_settled(nodes, whole, id, new_parents, table)
+    prove identical(planned_lists(nodes, partial, listed), planned_lists(nodes, whole, listed))
+    prove is_settled(nodes, parents, whole, table)
     order = planned_order(nodes, whole, table)
-    no_merge_meets_a_clash(ancestry, clash, parents, partial, order[1..])
+    no_merge_meets_a_clash(ancestry, clash, listed, partial, order[1..])
+  }
+}
+
+proof fn clash_rules_out_plan(
+  ancestry: Ancestry,
+  clash: Clash,
+  parents: Map<Id, List<Id>>,
+  whole: Map<Id, List<Id>>,
+) {
+  require ancestry.is_plan(ancestry.same_tables(), parents, whole)
+  claim not ancestry.is_clash(clash, ancestry.same_tables(), parents)
+
+  prove every partial: Map<Id, List<Id>> {
+    every pending: List<Id> {
+      not ancestry.is_stuck_at(clash, ancestry.same_tables(), parents, partial, pending)
+    }
+  } by {
+    no_plan_has_a_clash(ancestry, clash, parents, partial, pending, whole)
+  }
+}
+
+// It doesn't matter which map stands for a single edit.
+proof fn single_edits_plan_alike(
+  ancestry: Ancestry,
+  id: Id,
+  new_parents: [Id],
+  parents: Map<Id, List<Id>>,
+  orders: Map<Id, List<Id>>,
+) {
+  require ancestry.is_plan_for(id, new_parents, orders), is_single(parents, id, new_parents)
+  claim ancestry.is_plan(ancestry.same_tables(), parents, orders)
+
+  prove every other: Map<Id, List<Id>> {
+    every table: Id {
+      if is_single(other, id, new_parents) {
+        planned_parents(ancestry.nodes, other, table)
+          == planned_parents(ancestry.nodes, parents, table)
+      }
+    }
   }
 }
 
@@ -195,27 +239,31 @@ proof fn refusal_rules_out_plan(
   names: [Str],
   whole: Map<Id, List<Id>>,
 ) {
-  require ancestry.holds(id),
-    ancestry.knows_all(names),
-    ancestry.stops_reparenting(problem, id, names)
-  claim not is_plan(ancestry.nodes, whole, id, ancestry.ids_of(names))
+  require ancestry.holds(id), ancestry.knows_all(names)
+  require ancestry.stops_reparenting(problem, id, names)
+  claim not ancestry.is_plan_for(id, ancestry.ids_of(names), whole)
 
-  parents = ancestry.ids_of(names)
-  if is_plan(ancestry.nodes, whole, id, parents) {
-    match problem {
-      :cycle(path) => no_plan_has_a_cycle(ancestry, path, id, parents, whole, path.size - 1)
-      :clash(clash) => prove every partial: Map<Id, List<Id>> {
-        every pending: List<Id> { not ancestry.is_clash(clash, id, parents, partial, pending) }
-      } by {
-        if ancestry.is_clash(clash, id, parents, partial, pending) {
-          no_plan_has_a_clash(ancestry, clash, id, parents, partial, pending, whole)
+  new_parents = ancestry.ids_of(names)
+  if ancestry.is_plan_for(id, new_parents, whole) {
+    prove every parents: Map<Id, List<Id>> {
+      if is_single(parents, id, new_parents) {
+        match problem {
+          :cycle(path) => not ancestry.is_cycle(path, id, new_parents)
+          :clash(clash) => not ancestry.is_clash(clash, ancestry.same_tables(), parents)
+          else => true
         }
       }
-      else => {
-        order = planned_order(ancestry.nodes, whole, id)
-        no_merge_meets_a_bad_list(ancestry, problem, names, order[1..])
+    } by {
+      single_edits_plan_alike(ancestry, id, new_parents, parents, whole)
+      if problem is :clash(clash) { clash_rules_out_plan(ancestry, clash, parents, whole) }
+      if problem is :cycle(path) {
+        no_plan_has_a_cycle(ancestry, path, id, parents, whole, path.size - 1)
       }
     }
+
+    order = planned_order(ancestry.nodes, whole, id)
+    prove is_linearization(id, planned_lists(ancestry.nodes, whole, new_parents), order)
+    no_merge_meets_a_bad_list(ancestry, problem, names, order[1..])
   }
 }
 
@@ -226,28 +274,10 @@ proof fn refusals_rule_out_reparenting(ancestry: Ancestry, id: Id, names: [Str])
   } by {
     if ancestry.knows_all(names) {
       prove every whole: Map<Id, List<Id>> {
-        not is_plan(ancestry.nodes, whole, id, ancestry.ids_of(names))
+        not ancestry.is_plan_for(id, ancestry.ids_of(names), whole)
       } by {
         refusal_rules_out_plan(ancestry, problem, id, names, whole)
       }
     }
-  }
-}
-
-// When planning stops at a table, all that it inherits from has been planned.
-proof fn plan_stops(
-  ancestry: Ancestry,
-  orders: Map<Id, List<Id>>,
-  id: Id,
-  new_parents: List<Id>,
-  affected: [Id],
-  at: Int,
-) {
-  require is_family(ancestry.nodes, id, affected), 0 <= at < affected.size
-  require every parent in new_parents { not affected.has(parent) }
-  require is_planned_up_to(ancestry.nodes, orders, id, new_parents, affected, at)
-  claim is_partial_plan(ancestry.nodes, orders, id, new_parents, affected[at..])
-  claim every parent in planned_parents(ancestry.nodes, affected[at], id, new_parents) {
-    not affected[at..].has(parent)
   }
 }

@@ -109,60 +109,17 @@ proof fn heirs_are_included(nodes: Map<Id, Node>, tables: Set<Id>, id: Id) {
   }
 }
 
-proof fn more_are_settled(
-  nodes: Map<Id, Node>,
+proof fn sorted_is_lined_up(
+  ancestry: Ancestry,
+  roster: Roster,
   parents: Map<Id, List<Id>>,
-  before: Map<Id, List<Id>>,
-  after: Map<Id, List<Id>>,
-  next: Id,
+  sorted: [Id],
 ) {
-  require are_settled(nodes, parents, before), is_ready(parents, before, next)
-  require not before.has(next), after.has(next)
-  require every other: Id {
-    other == next or identical(after.get(other), before.get(other))
-  }
+  require ancestry.fits(roster), ancestry.are_linked(roster, parents)
+  require sorting.is_sorted(parents, sorted), every id: Id { sorted.has(id) == parents.has(id) }
+  claim ancestry.is_lined_up(roster, parents, sorted)
 
-  require is_linearization(next, planned_lists(nodes, before, parents[next]), after[next])
-  claim are_settled(nodes, parents, after)
-
-  prove every table, _ in after {
-    is_ready(parents, before, table)
-      and identical(
-        planned_lists(nodes, before, parents[table]),
-        planned_lists(nodes, after, parents[table]),
-      )
-  }
-}
-
-proof fn committing_keeps_order(before: Ancestry, revision: Revision, after: Map<Id, Node>) {
-  require before.can_commit(revision)
-  require are_replaced(after, before.nodes, revision.roster, revision.parents, revision.orders)
-  claim is_ordered(after)
-
-  prove every id, node in after {
-    node.order == planned_order(before.nodes, revision.orders, id)
-  }
-
-  prove every _, node in after {
-    every parent in node.parents { after.has(parent) }
-  }
-
-  prove every id, node in after {
-    is_linearization(id, lists_to_merge(after, node.parents), node.order)
-  } by {
-    if revision.orders.has(id) {
-      prove identical(
-        lists_to_merge(after, node.parents),
-        planned_lists(before.nodes, revision.orders, node.parents),
-      )
-    } else {
-      prove every parent in node.parents { not revision.orders.has(parent) }
-      prove identical(
-        lists_to_merge(after, node.parents),
-        lists_to_merge(before.nodes, node.parents),
-      )
-    }
-  }
+  plan_starts(ancestry, roster, parents, sorted)
 }
 
 pub proof fn revision_is_faithful(
