@@ -97,14 +97,7 @@ pub fn Hierarchy.set_parents(edit self, table: Str, parents: [Str]) fails Proble
   claim if succeeds { @has_parents(table, parents) }
   claim if succeeds { @memo.is_empty() }
   claim identical(@entries, old @entries)
-  claim every other: Text { @ancestry.id_of(other) == (old @ancestry).id_of(other) }
-  claim every other: Text {
-    other == table or @parents_of(other) == (old self).parents_of(other)
-  }
-
-  claim every other: Text {
-    (old self).has_in_order(other, table) or @order_of(other) == (old self).order_of(other)
-  }
+  claim @moves_only(old self, table)
 
   @ancestry.set_parents(@ancestry.id(table), parents)
   @memo = Memo.new()
@@ -134,15 +127,7 @@ pub fn Hierarchy.detach<K, V: Owned + Copy>(edit self, table: Str) -> ignorable 
       and @entries.differs_only_in(old @entries, id)
   }
 
-  claim every other: Text { @ancestry.id_of(other) == (old @ancestry).id_of(other) }
-  claim every other: Text {
-    other == table or @parents_of(other) == (old self).parents_of(other)
-  }
-
-  claim every other: Text {
-    (old self).has_in_order(other, table) or @order_of(other) == (old self).order_of(other)
-  }
-
+  claim @moves_only(old self, table)
   claim if succeeds {
     every other: Text {
       result.has(other) == (not had_no_parents and (old self).has_in_order(other, table))
@@ -282,9 +267,7 @@ pub fn Hierarchy.set(edit self, table: Str, key: K, take value: V) -> ignorable 
     identical(@memo, old @memo)
   }
 
-  replaced = @entries.put(@ancestry.id(table), key, value)
-  if replaced is none { @memo.forget_key(key) }
-  replaced
+  @define(@ancestry.id(table), key, value)
 }
 
 // Removes the table's own definition of a key, and returns it. An inherited one then shows again.
@@ -305,9 +288,7 @@ pub fn Hierarchy.unset(edit self, table: Str, key: K) -> ignorable V? fails Prob
     identical(@memo, old @memo)
   }
 
-  removed = @entries.remove(@ancestry.id(table), key)
-  if removed is not none { @memo.forget_key(key) }
-  removed
+  @undefine(@ancestry.id(table), key)
 }
 
 // Returns a copy of the first value that a key has along the table's order. It remembers where that
@@ -523,8 +504,8 @@ fn Hierarchy.edit_entries(edit self, take step: Step<K, V>) {
   // If the table isn't there, the batch removes it, with all that was set in it.
   id = @ancestry.id(step.table()) catch _ { return }
   match take step {
-    :set(_, key, value) => if @entries.put(id, key, value) is none { @memo.forget_key(key) }
-    :unset(_, key) => if @entries.remove(id, key) is not none { @memo.forget_key(key) }
+    :set(_, key, value) => _ = @define(id, key, value)
+    :unset(_, key) => _ = @undefine(id, key)
 
     // A later step adds the table again, with the same id.
     :remove_table(_) => {
@@ -554,6 +535,23 @@ fn Hierarchy.locate(edit self, table: Id, key: read K) -> Id? {
   owner = try @entries.first_owner(@ancestry.order(table), key)
   @memo.remember(table, key, owner)
   owner
+}
+
+// A key's lookups are forgotten when a table gains or loses it. Replacing a value moves no lookup.
+inline fn Hierarchy.define(edit self, table: Id, key: read K, take value: V) -> V? {
+  proved require @ancestry.holds(table)
+
+  replaced = @entries.put(table, key, value)
+  if replaced is none { @memo.forget_key(key) }
+  replaced
+}
+
+inline fn Hierarchy.undefine(edit self, table: Id, key: read K) -> V? {
+  proved require @ancestry.holds(table)
+
+  removed = @entries.remove(table, key)
+  if removed is not none { @memo.forget_key(key) }
+  removed
 }
 
 // This and `definitions` are inline for importers that only make a lookup in a claim. Their release
@@ -603,6 +601,16 @@ spec fn Hierarchy.keeps_table(self, before: Hierarchy<K, V>, table: Str) -> Bool
   @ancestry.id_of(table) == before.ancestry.id_of(table)
     and @parents_of(table) == before.parents_of(table)
     and @order_of(table) == before.order_of(table)
+}
+
+// There are the same tables as before. Only this one's parents may differ, and only its order and
+// those of its descendants.
+spec fn Hierarchy.moves_only(self, before: Hierarchy<K, V>, table: Str) -> Bool {
+  every other: Text {
+    @ancestry.id_of(other) == before.ancestry.id_of(other)
+      and (other == table or @parents_of(other) == before.parents_of(other))
+      and (before.has_in_order(other, table) or @order_of(other) == before.order_of(other))
+  }
 }
 
 pub spec fn Hierarchy.remembers(self, table: Str, key: K) -> Bool {
