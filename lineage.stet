@@ -1,11 +1,15 @@
 // Keyed tables that inherit entries from several parents, in C3 order.
+//
+// This file has a hierarchy's calls, and batch.stet has a batch's. The terms that the claims here
+// use are defined in specs/.
 
 pub module
 
 // No tangle of parents may make a call hang.
 must terminate
 
-part proofs/lineage
+part private/applying, private/lookups
+part specs/tables, specs/lookups, specs/batches, proofs/lineage
 
 import ./ancestry { Ancestry, Declared, Id, Revision }
 import ./batch { Step }
@@ -437,336 +441,4 @@ pub fn Hierarchy.forget_lookups(edit self) {
   claim identical(@ancestry, old @ancestry) and identical(@entries, old @entries)
 
   @memo = Memo.new()
-}
-
-fn Hierarchy.replace_tables(edit self, take revision: Revision) {
-  proved require @ancestry.can_commit(revision)
-  claim @ancestry.is_revised(old @ancestry, old revision)
-  claim if (old revision).only_adds() { identical(@memo, old @memo) }
-  claim every table: Text {
-    every key: K {
-      if @has_table(table) {
-        identical(@own_entry(table, key), (old self).own_entry(table, key))
-      }
-    }
-  }
-
-  if not revision.only_adds() { @memo = Memo.new() }
-  @entries.remove_tables(revision.removed())
-  @ancestry.commit(revision)
-  proof ancestry.revision_keeps_tables(old @ancestry, @ancestry, old revision)
-  prove if (old revision).only_adds() {
-    every id: Id {
-      every key: K { @entries.defines(id, key) == (old @entries).defines(id, key) }
-    }
-  }
-}
-
-// Does to the entries what a batch's steps do, once its tables are in place.
-fn Hierarchy.edit_all_entries(edit self, take edits: Batch<K, V>) {
-  spec given = old edits
-  claim identical(@ancestry, old @ancestry) and @has_entries_of(old self, given)
-  claim every key: K {
-    if (old self).spares(given, key) { @memo.agrees_on(old @memo, key) }
-  }
-
-  for at, step in take batch.into_steps(edits) {
-    invariant identical(@ancestry, old @ancestry) and @has_entries_after(old self, given, at)
-    invariant every key: K {
-      if (old self).spares(given, key) {
-        @memo.agrees_on(old @memo, key) and every table: Text {
-          (@own_entry(table, key) is none) == ((old self).own_entry(table, key) is none)
-        }
-      }
-    }
-
-    @edit_entries(step)
-  }
-}
-
-fn Hierarchy.edit_entries(edit self, take step: Step<K, V>) {
-  claim identical(@ancestry, old @ancestry)
-  claim every table: Text {
-    every key: K {
-      if @has_table(table) {
-        identical(
-          @own_entry(table, key),
-          (old step).entry_after((old self).own_entry(table, key), table, key),
-        )
-      }
-    }
-  }
-
-  claim every key: K {
-    if (old self).step_spares(old step, key) { @memo.agrees_on(old @memo, key) }
-  }
-
-  // If the table isn't there, the batch removes it, with all that was set in it.
-  id = @ancestry.id(step.table()) catch _ { return }
-  match take step {
-    :set(_, key, value) => _ = @define(id, key, value)
-    :unset(_, key) => _ = @undefine(id, key)
-
-    // A later step adds the table again, with the same id.
-    :remove_table(_) => {
-      @entries.remove_table(id)
-      @memo = Memo.new()
-    }
-    :add_table(_, _) | :set_parents(_, _) => {}
-  }
-}
-
-// Returns the table that a lookup finds the key in, and remembers it.
-fn Hierarchy.locate(edit self, table: Id, key: read K) -> Id? {
-  proved require @ancestry.holds(table)
-  spec order = (old @ancestry).order_of(table)
-  claim identical(@ancestry, old @ancestry) and identical(@entries, old @entries)
-  claim if result is some(owner) {
-    @entries.is_first_owner(order, key, owner)
-  } else {
-    @entries.has_no_owner(order, key)
-  }
-
-  claim @has_looked_up(old @memo, table, key)
-
-  if @memo.owner(table, key) is some(owner) { return owner }
-
-  // A miss isn't remembered, or asking for made-up keys could fill the memory.
-  owner = try @entries.first_owner(@ancestry.order(table), key)
-  @memo.remember(table, key, owner)
-  owner
-}
-
-// A key's lookups are forgotten when a table gains or loses it. Replacing a value moves no lookup.
-inline fn Hierarchy.define(edit self, table: Id, key: read K, take value: V) -> V? {
-  proved require @ancestry.holds(table)
-
-  replaced = @entries.put(table, key, value)
-  if replaced is none { @memo.forget_key(key) }
-  replaced
-}
-
-inline fn Hierarchy.undefine(edit self, table: Id, key: read K) -> V? {
-  proved require @ancestry.holds(table)
-
-  removed = @entries.remove(table, key)
-  if removed is not none { @memo.forget_key(key) }
-  removed
-}
-
-// This and `definitions` are inline for importers that only make a lookup in a claim. Their release
-// wouldn't otherwise confirm the `proved require` of a private function that it doesn't build.
-inline fn Hierarchy.definition(self, owner: Id, key: read K) -> Definition<V>? {
-  from self
-  proved require @ancestry.holds(owner)
-
-  Definition { table: @ancestry.name(owner), value: try @entries.get(owner, key) }
-}
-
-// Returns the key's definitions in these tables, in the same order.
-inline fn Hierarchy.definitions(self, tables: [Id], key: read K) -> List<Definition<V>> {
-  from self
-  proved require @ancestry.holds_all(tables)
-  claim @are_definitions(tables, key, result)
-  claim result.is_empty() == @entries.has_no_owner(tables, key)
-
-  var found = List<Definition<V>>()
-  for at, table in tables {
-    invariant @are_definitions(tables[..at], key, found)
-    invariant found.is_empty() == @entries.has_no_owner(tables[..at], key)
-
-    if @definition(table, key) is some(definition) { found.push(definition) }
-  }
-
-  found
-}
-
-// The claims above are written in terms of these definitions, which are never compiled.
-
-spec fn Hierarchy.order_of(self, table: Str) -> [Id] {
-  if @ancestry.id_of(table) is some(id) { @ancestry.order_of(id) } else { [] }
-}
-
-spec fn Hierarchy.parents_of(self, table: Str) -> [Id] {
-  if @ancestry.id_of(table) is some(id) { @ancestry.parents_of(id) } else { [] }
-}
-
-// `other` is the table or one of its ancestors.
-spec fn Hierarchy.has_in_order(self, table: Str, other: Str) -> Bool {
-  @ancestry.id_of(other) is some(id) and @order_of(table).has(id)
-}
-
-// The name stands for the same table as before, or still for none, with the same parents and order.
-spec fn Hierarchy.keeps_table(self, before: Hierarchy<K, V>, table: Str) -> Bool {
-  @ancestry.id_of(table) == before.ancestry.id_of(table)
-    and @parents_of(table) == before.parents_of(table)
-    and @order_of(table) == before.order_of(table)
-}
-
-// There are the same tables as before. Only this one's parents may differ, and only its order and
-// those of its descendants.
-spec fn Hierarchy.moves_only(self, before: Hierarchy<K, V>, table: Str) -> Bool {
-  every other: Text {
-    @ancestry.id_of(other) == before.ancestry.id_of(other)
-      and (other == table or @parents_of(other) == before.parents_of(other))
-      and (before.has_in_order(other, table) or @order_of(other) == before.order_of(other))
-  }
-}
-
-pub spec fn Hierarchy.remembers(self, table: Str, key: K) -> Bool {
-  @ancestry.id_of(table) is some(id) and @memo.owner(id, key) is not none
-}
-
-// The lookup is remembered just if it finds something, and the others are as they were.
-spec fn Hierarchy.has_looked_up(self, before: Memo<K>, table: Id, key: K) -> Bool {
-  (@memo.owner(table, key) is none) == @entries.has_no_owner(@ancestry.order_of(table), key)
-    and @memo.differs_only_at(before, table, key)
-}
-
-spec fn Hierarchy.can_reparent(self, table: Str, parents: [Str]) -> Bool {
-  @ancestry.id_of(table) is some(id) and @ancestry.can_reparent(id, parents)
-}
-
-spec fn Hierarchy.stops_reparenting(self, problem: Problem, table: Str, parents: [Str]) -> Bool {
-  id = @ancestry.id_of(table) else return problem is :unknown_table(name) and name == table
-  @ancestry.stops_reparenting(problem, id, parents)
-}
-
-internal spec fn Hierarchy.has_parents(self, table: Str, parents: [Str]) -> Bool {
-  @ancestry.id_of(table) is some(id) and @ancestry.are_named(@ancestry.parents_of(id), parents)
-}
-
-spec fn Hierarchy.is_first_definition(self, order: [Id], key: K, found: Definition<V>?) -> Bool {
-  definition = found else return @entries.has_no_owner(order, key)
-  @ancestry.id_of(definition.table) is some(owner)
-    and @entries.is_first_owner(order, key, owner)
-    and @entries.value_of(owner, key) is some(value)
-    and identical(value, definition.value)
-}
-
-// The table defines the key, and so does one of its ancestors.
-spec fn Hierarchy.hides(self, table: Id, key: K) -> Bool {
-  @entries.defines(table, key) and not @entries.has_no_owner(@ancestors_of(table), key)
-}
-
-spec fn Hierarchy.ancestors_of(self, table: Id) -> [Id] {
-  order = @ancestry.order_of(table)
-  order[min(1, order.size)..]
-}
-
-spec fn Hierarchy.is_override(self, table: Id, entry: Override<K, V>) -> Bool {
-  @entries.value_of(table, entry.key) is some(value)
-    and identical(value, entry.value)
-    and @are_definitions(@ancestors_of(table), entry.key, entry.hidden)
-}
-
-spec fn Hierarchy.are_definitions(self, tables: [Id], key: K, found: [Definition<V>]) -> Bool {
-  owners = tables.filter(table => @entries.defines(table, key))
-  found.size == owners.size and every at, definition in found {
-    @ancestry.id_of(definition.table) == owners[at]
-      and @entries.value_of(owners[at], key) is some(value)
-      and identical(value, definition.value)
-  }
-}
-
-spec fn Hierarchy.own_entry(self, table: Str, key: K) -> read V? {
-  @entries.value_of(try @ancestry.id_of(table), key)
-}
-
-// The problem is the batch's first bad step. Or no step is bad, and it's a fault in the hierarchy
-// that they lead to.
-spec fn Hierarchy.stops_batch(self, problem: BatchProblem, edits: Batch<K, V>) -> Bool {
-  if problem is :bad_step(bad) { return edits.is_first_bad_step(@ancestry, bad) }
-  count = edits.all_steps().size
-  edits.starts_well(@ancestry, count) and any declared: Declared {
-    edits.leads_to(@ancestry, count, declared) and @ancestry.stops_revising(problem, declared)
-  }
-}
-
-// No step was bad, and the tables and their parents are those that the steps lead to.
-spec fn Hierarchy.has_tables_of(self, before: Hierarchy<K, V>, edits: Batch<K, V>) -> Bool {
-  count = edits.all_steps().size
-  edits.starts_well(before.ancestry, count) and every table: Text {
-    @has_table(table) == edits.has_after(before.ancestry, count, table)
-      and if @has_table(table) {
-        @ancestry.parent_names_of(table) == edits.parents_after(before.ancestry, count, table)
-      }
-  }
-}
-
-spec fn Hierarchy.has_entries_of(self, before: Hierarchy<K, V>, edits: Batch<K, V>) -> Bool {
-  @has_entries_after(before, edits, edits.all_steps().size)
-}
-
-spec fn Hierarchy.has_entries_after(
-  self,
-  before: Hierarchy<K, V>,
-  edits: Batch<K, V>,
-  count: Int,
-) -> Bool {
-  every table: Text {
-    every key: K {
-      if @has_table(table) {
-        identical(
-          @own_entry(table, key),
-          edits.entry_after(before.own_entry(table, key), count, table, key),
-        )
-      }
-    }
-  }
-}
-
-// Orders are compared by their ids, which stand for the same names as before.
-spec fn Hierarchy.is_report(
-  self,
-  report: Report,
-  before: Hierarchy<K, V>,
-  edits: Batch<K, V>,
-) -> Bool {
-  @ancestry.keeps_ids_of(before.ancestry) and every table: Text {
-    report.added.has(table) == (@has_table(table) and not before.has_table(table))
-      and report.removed.has(table) == (before.has_table(table) and not @has_table(table))
-      and report.changed.has(table)
-        == (before.has_table(table)
-          and @has_table(table)
-          and (@order_of(table) != before.order_of(table) or any id in @order_of(table) {
-            edits.touches(edits.all_steps().size, @ancestry.name_of(id))
-          }))
-  }
-}
-
-// The table has the same order, and each table in that has the same name and entries.
-internal spec fn Hierarchy.answers_as(self, before: Hierarchy<K, V>, table: Str) -> Bool {
-  @ancestry.id_of(table) == before.ancestry.id_of(table)
-    and @order_of(table) == before.order_of(table)
-    and every id in @order_of(table) {
-      @ancestry.name_of(id) == before.ancestry.name_of(id) and every key: K {
-        identical(@entries.value_of(id, key), before.entries.value_of(id, key))
-      }
-    }
-}
-
-// None of the steps would forget this key's lookups if it were taken singly.
-spec fn Hierarchy.spares(self, edits: Batch<K, V>, key: K) -> Bool {
-  every step in edits.all_steps() { @step_spares(step, key) }
-}
-
-spec fn Hierarchy.step_spares(self, step: Step<K, V>, key: K) -> Bool {
-  match step {
-    :add_table(_, _) => true
-    :set_parents(_, _) | :remove_table(_) => false
-    :set(table, edited, _) => edited != key or @own_entry(table, key) is not none
-    :unset(table, edited) => edited != key or @own_entry(table, key) is none
-  }
-}
-
-internal proof fn root_stands_alone<K: Key + Copy + Owned, V: Owned>(
-  tables: Hierarchy<K, V>,
-  table: Str,
-) {
-  claim if tables.has_parents(table, []) {
-    tables.ancestry.id_of(table) is some(id) and tables.order_of(table) == [id]
-  }
-
-  if tables.ancestry.id_of(table) is some(id) { ancestry.root_stands_alone(tables.ancestry, id) }
 }

@@ -1,6 +1,7 @@
-// The lemma that shows that a batch's report leaves out no table whose lookups change.
+// The lemmas about a whole Hierarchy.
 part of lineage
 
+// A batch's report leaves out no table whose lookups change.
 proof fn unlisted_tables_are_unchanged<K: Key + Copy + Owned, V: Owned>(
   before: Hierarchy<K, V>,
   after: Hierarchy<K, V>,
@@ -43,4 +44,15 @@ proof fn unlisted_tables_are_unchanged<K: Key + Copy + Owned, V: Owned>(
       }
     }
   }
+}
+
+internal proof fn root_stands_alone<K: Key + Copy + Owned, V: Owned>(
+  tables: Hierarchy<K, V>,
+  table: Str,
+) {
+  claim if tables.has_parents(table, []) {
+    tables.ancestry.id_of(table) is some(id) and tables.order_of(table) == [id]
+  }
+
+  if tables.ancestry.id_of(table) is some(id) { ancestry.root_stands_alone(tables.ancestry, id) }
 }
