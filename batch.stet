@@ -1,5 +1,5 @@
 // A list of edits, and what they add up to. Parents are only names here.
-import ./ancestry { Ancestry, Declared }
+import ./private/ancestry { Ancestry, Declared }
 import ./problems { BadStep, BatchProblem, Problem }
 import ./results { Entry }
 

@@ -11,10 +11,10 @@ must terminate
 part private/applying, private/lookups
 part specs/tables, specs/lookups, specs/batches, proofs/lineage
 
-import ./ancestry { Ancestry, Declared, Id, Revision }
+import ./private/ancestry { Ancestry, Declared, Id, Revision }
 import ./batch { Step }
-import ./entries { Entries }
-import ./memo { Memo }
+import ./private/entries { Entries }
+import ./private/memo { Memo }
 import ./problems
 import ./results
 

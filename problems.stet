@@ -1,4 +1,4 @@
-// Why a call was refused, as data and in words.
+// The public types that say why a call was refused, as data and in words.
 
 // A library for another language can't export a type from a private module, even by a pub alias.
 pub module

@@ -1,4 +1,4 @@
-// What a batch gives back.
+// The public types that a batch gives back.
 
 // A library for another language can't export a type from a private module, even by a pub alias.
 pub module

@@ -127,9 +127,11 @@ class Importers(unittest.TestCase):
     def test_inside_of_a_hierarchy_is_out_of_reach(self):
         refusals = run(self.project(source("intruder")), "stet", "check", status=1)
         for number, line in enumerate(source("intruder").splitlines(), 1):
+            error = rf"src/main.stet:{number}:\d+: error:"
+            if line.startswith("import local/lineage/private/"):
+                self.assertRegex(refusals, f"{error} unknown-module: .* isn't public")
             if line.startswith("pub fn"):
-                refusal = rf"src/main.stet:{number}:\d+: error: (private-field|not-listed)"
-                self.assertRegex(refusals, refusal)
+                self.assertRegex(refusals, f"{error} private-field")
 
 
 if __name__ == "__main__":

@@ -1,12 +1,5 @@
-// What a revision leads to, and what makes its refusal or its report true. None of this is ever
-// compiled.
+// What a revision leads to, and what makes its refusal or its report true.
 part of ancestry
-
-pub spec fn Ancestry.name_of(self, id: Id) -> Text { @nodes.get(id)?.name else "" }
-
-pub spec fn Ancestry.parent_names_of(self, table: Str) -> [Text] {
-  if @id_of(table) is some(id) { @parents_of(id).map(parent => @name_of(parent)) } else { [] }
-}
 
 // The final hierarchy has what's declared, and otherwise what's there now.
 
@@ -45,45 +38,6 @@ spec fn Ancestry.is_cycle_with(self, declared: Declared, path: [Text]) -> Bool {
   path.size >= 2
     and path[0] == path[path.size - 1]
     and every at in 1..path.size { @parents_with(declared, path[at - 1]).has(path[at]) }
-}
-
-// Whatever inherits from one of the tables is one of them.
-spec fn is_closed(nodes: Map<Id, Node>, tables: Set<Id>) -> Bool {
-  (every table in tables { nodes.has(table) }) and every table, node in nodes {
-    every parent in node.parents { tables.has(table) or not tables.has(parent) }
-  }
-}
-
-spec fn Ancestry.fits(self, roster: Roster) -> Bool {
-  is_closed(@nodes, roster.stale)
-    and @is_numbered(roster.ids, roster.names, roster.next_id)
-    and every id, _ in roster.names { roster.stale.has(id) or not @holds(id) }
-}
-
-// A name keeps the id that it has, and a new name gets an id that's never been used.
-spec fn Ancestry.is_numbered(self, ids: Map<Text, Id>, names: Map<Id, Text>, next_id: Id) -> Bool {
-  @next_id <= next_id
-    and (every id, name in names { ids.get(name) == id and id < next_id })
-    and every name, id in ids {
-      names.get(id) == name
-        and if @id_of(name) is some(present) { id == present } else { id >= @next_id }
-    }
-}
-
-// The id that a name will have.
-spec fn Ancestry.id_after(self, roster: Roster, name: Str) -> Id? { revised_id(@ids, roster, name) }
-
-spec fn revised_id(ids: Map<Text, Id>, roster: Roster, name: Str) -> Id? {
-  if roster.ids.has(name) { return roster.ids[name] }
-  if ids.get(name) is some(id) and not roster.stale.has(id) { id } else { none }
-}
-
-spec fn Ancestry.holds_after(self, roster: Roster, id: Id) -> Bool {
-  roster.names.has(id) or (@holds(id) and not roster.stale.has(id))
-}
-
-spec fn Ancestry.holds_all_after(self, roster: Roster, ids: [Id]) -> Bool {
-  every id in ids { @holds_after(roster, id) }
 }
 
 spec fn Ancestry.are_named_after(self, roster: Roster, ids: [Id], names: [Text]) -> Bool {

@@ -1,4 +1,4 @@
-// The lemmas which show that a true refusal leaves no way to make the edit.
+// The lemmas which show that a true refusal leaves no way to make a single edit.
 part of ancestry
 
 spec fn Ancestry.rank(self, order: [Id], name: Str) -> Int { c3.rank(order, @id_of(name) else -1) }
