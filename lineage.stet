@@ -142,14 +142,16 @@ pub fn Hierarchy.detach<K, V: Owned + Copy>(edit self, table: Str) -> ignorable 
   proof ancestry.order_is_consistent(@ancestry, id)
   if @ancestry.parents(id).is_empty() { return [] }
   order = copy @ancestry.order(id)
-  family = @ancestry.family_names(id)
+  family = @ancestry.family([id]).keys()
+  prove every other: Id { family.has(other) == @ancestry.order_of(other).has(id) }
+  redraw = @ancestry.sorted_names(family)
   @ancestry.set_parents(id, [])
   proof ancestry.root_stands_alone(@ancestry, id)
 
   // Nothing can fail from here on.
   @entries.copy_missing(id, order)
   @memo = Memo.new()
-  family
+  redraw
 }
 
 // Removes a table and its entries. It fails with `:has_children` while the table is a parent.

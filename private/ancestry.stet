@@ -51,6 +51,15 @@ pub fn Ancestry.names(self, ids: [Id]) -> List<Text> {
   ids.map(id => @nodes[id].name)
 }
 
+pub fn Ancestry.sorted_names(self, ids: [Id]) -> List<Text> {
+  proved require @holds_all(ids)
+  claim every name: Text {
+    result.has(name) == (@id_of(name) is some(id) and ids.has(id))
+  }
+
+  @names(ids).sorted()
+}
+
 pub fn Ancestry.all_names(self) -> List<Text> { @ids.keys().sorted() }
 
 pub fn Ancestry.parents(self, id: Id) -> [Id] {
@@ -67,21 +76,36 @@ pub fn Ancestry.order(self, id: Id) -> [Id] {
   @nodes[id].order
 }
 
-// Returns the names of a table and all of its descendants, sorted.
-pub fn Ancestry.family_names(self, id: Id) -> List<Text> {
-  proved require @holds(id)
-  claim every name: Text {
-    result.has(name) == (@id_of(name) is some(table) and @order_of(table).has(id))
+// Returns the roots, and all that inherit from any of them.
+pub fn Ancestry.family(self, roots: [Id]) -> Set<Id> {
+  proved require @holds_all(roots)
+  claim is_closed(@nodes, result) and result.is_empty() == roots.is_empty()
+  claim every root in roots { result.has(root) }
+  claim every table: Id { result.has(table) == inherits_from_any(@nodes, table, roots) }
+
+  var found = Set<Id>.of(roots), at = 0
+  proof roots_inherit(@nodes, roots)
+  proof subset_is_no_larger(found, @nodes)
+  while at < found.size {
+    invariant 0 <= at <= found.size and every root in roots { found.has(root) }
+    invariant every each in found { @holds(each) and inherits_from_any(@nodes, each, roots) }
+    invariant every i in 0..at {
+      every child in @children[found.key_at(i)] { found.has(child) }
+    }
+
+    invariant found.size <= @nodes.size and found.is_empty() == roots.is_empty()
+    decreases @nodes.size - at
+
+    table = found.key_at(at)
+    proof children_inherit(@nodes, @children, roots, table)
+    found.add_all(@children[table])
+    proof subset_is_no_larger(found, @nodes)
+    at += 1
   }
 
-  found = descendants(@nodes, @children, Set.of([id]))
-  prove every table, node in @nodes { found.has(table) == node.order.has(id) } by {
-    heirs_are_included(@nodes, found, table)
-  }
-
-  family = found.keys()
-  prove every table: Id { family.has(table) == @order_of(table).has(id) }
-  @sorted_names(family)
+  proof children_make_it_closed(@nodes, @children, found)
+  proof no_heir_is_missed(@nodes, roots, found)
+  found
 }
 
 pub fn Ancestry.add(edit self, name: Str, parent_names: [Str]) -> Id fails Problem {
@@ -157,7 +181,12 @@ pub fn Ancestry.remove(edit self, id: Id) fails Problem {
     not @holds(id) and @differs_only_at(old self, id, (old @nodes)[id].name)
   }
 
-  if not @children[id].is_empty() { fail :has_children(@child_names(id)) }
+  if not @children[id].is_empty() {
+    children = @children[id].keys()
+    prove every child: Id { children.has(child) == is_child(@children, id, child) }
+    fail :has_children(@sorted_names(children))
+  }
+
   prove every child, node in @nodes {
     not is_child(@children, id, child) and not node.parents.has(id)
   }
@@ -168,22 +197,6 @@ pub fn Ancestry.remove(edit self, id: Id) fails Problem {
   spec before = @nodes
   @nodes.swap_remove(id)
   proof removing_keeps_order(before, @nodes, id)
-}
-
-fn Ancestry.child_names(self, id: Id) -> List<Text> {
-  proved require @holds(id)
-  claim every name: Text {
-    result.has(name) == (@id_of(name) is some(child) and @parents_of(child).has(id))
-  }
-
-  children = @children[id].keys()
-  prove every child: Id { children.has(child) == is_child(@children, id, child) }
-  names = @names(children)
-  prove every name: Text {
-    names.has(name) == (@id_of(name) is some(child) and children.has(child))
-  }
-
-  names.sorted()
 }
 
 // Works out the orders that a table and its descendants would have if it had these parents.
@@ -205,58 +218,27 @@ fn Ancestry.plan(self, id: Id, new_parents: [Id]) -> Map<Id, List<Id>> fails Pro
   var parents = Map<Id, List<Id>>()
   parents[id] = new_parents
   prove is_single(parents, id, new_parents)
-  affected = @family(id)
+  family = @family([id])
+  affected = @shortest_order_first(family)
+  proof descendants_are_family(@nodes, id, family, affected)
   proof family_is_lined_up(self, id, parents, affected)
   @order_all(Roster { next_id: @next_id }, parents, affected) catch clash { fail :clash(clash) }
 }
 
-// Returns a table and all of its descendants, with each one after its parents.
-fn Ancestry.family(self, id: Id) -> List<Id> {
-  proved require @holds(id)
-  claim is_family(@nodes, id, result)
+// Lists the tables with each one after its present parents.
+fn Ancestry.shortest_order_first(self, tables: Set<Id>) -> List<Id> {
+  proved require every table in tables { @holds(table) }
+  claim has_parents_first(@nodes, result)
+  claim every table: Id { result.has(table) == tables.has(table) }
 
-  found = descendants(@nodes, @children, Set.of([id]))
-  var family = found.keys()
-  prove every table: Id { family.has(table) == found.has(table) }
+  var sorted = tables.keys()
+  prove every table: Id { sorted.has(table) == tables.has(table) }
 
   // A table's order is longer than its parents' orders.
-  family.sort_by_int(table => @nodes[table].order.size)
-  prove every table: Id { family.has(table) == found.has(table) }
-  proof sorting_puts_parents_first(@nodes, family)
-  proof descendants_are_family(@nodes, id, found, family)
-  family
-}
-
-// Returns the roots, and all that inherit from any of them.
-fn descendants(nodes: Map<Id, Node>, children: Map<Id, Set<Id>>, roots: Set<Id>) -> Set<Id> {
-  proved require is_ordered(nodes) and is_linked(nodes, children)
-  proved require every root in roots { nodes.has(root) }
-  claim every root in roots { result.has(root) }
-  claim every table in result { inherits_from_any(nodes, table, roots) }
-  claim is_closed(nodes, result)
-
-  var found = copy roots, at = 0
-  proof roots_inherit(nodes, roots)
-  proof subset_is_no_larger(found, nodes)
-  while at < found.size {
-    invariant 0 <= at <= found.size and every root in roots { found.has(root) }
-    invariant every each in found { nodes.has(each) and inherits_from_any(nodes, each, roots) }
-    invariant every i in 0..at {
-      every child in children[found.key_at(i)] { found.has(child) }
-    }
-
-    invariant found.size <= nodes.size
-    decreases nodes.size - at
-
-    table = found.key_at(at)
-    proof children_inherit(nodes, children, roots, table)
-    found.add_all(children[table])
-    proof subset_is_no_larger(found, nodes)
-    at += 1
-  }
-
-  proof children_make_it_closed(nodes, children, found)
-  found
+  sorted.sort_by_int(table => @nodes[table].order.size)
+  prove every table: Id { sorted.has(table) == tables.has(table) }
+  proof sorting_puts_parents_first(@nodes, sorted)
+  sorted
 }
 
 // Returns the first of these tables that is `ancestor`, or inherits from it.

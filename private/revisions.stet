@@ -75,7 +75,7 @@ fn Ancestry.stale_tables(self, declared: Declared) -> Set<Id> {
   claim if @are_new(declared) { result.is_empty() }
 
   moved = declared.keys().filter(name => declared[name] != @parent_names(name))
-  @descendants_of(moved)
+  @family(@tables_named(moved))
 }
 
 // Returns the tables that have to be built, with the names of their parents.
@@ -154,7 +154,10 @@ fn Ancestry.changed_tables(self, revision: Revision, touched: Set<Text>) -> List
   claim every id: Id { result.has(id) == @is_changed(revision, touched, id) }
 
   // If a table's order stays the same, it holds a touched table afterwards just if it does now.
-  var changed = @descendants_of(touched.keys())
+  prove every name: Text { touched.keys().has(name) == touched.has(name) }
+  roots = @tables_named(touched.keys())
+  proof heirs_hold_touched(self, touched, roots)
+  var changed = @family(roots)
   prove every id: Id { changed.has(id) == @holds_touched(id, touched) }
   stale = revision.roster.stale
   for id in stale {
@@ -353,39 +356,10 @@ fn Ancestry.parent_names(self, table: Str) -> List<Text>? {
   @names(@parents(try @ids.get(table)))
 }
 
-fn Ancestry.sorted_names(self, ids: [Id]) -> List<Text> {
-  proved require @holds_all(ids)
-  claim every name: Text {
-    result.has(name) == (@id_of(name) is some(id) and ids.has(id))
-  }
-
-  @names(ids).sorted()
-}
-
-// Returns the tables of these names, and all that inherit from them. A name may have no table.
-fn Ancestry.descendants_of(self, names: [Text]) -> Set<Id> {
-  claim is_closed(@nodes, result)
-  claim every name in names {
-    if @id_of(name) is some(id) { result.has(id) }
-  }
-
-  claim every id: Id { result.has(id) == @inherits_from_named(id, names) }
+// Returns the tables of these names. A name may have no table.
+fn Ancestry.tables_named(self, names: [Text]) -> List<Id> {
+  claim every id: Id { result.has(id) == (@holds(id) and names.has(@name_of(id))) }
   claim result.is_empty() or any name in names { @id_of(name) is not none }
 
-  roots = Set.of(names.filter_map(name => @ids.get(name)))
-  prove every id: Id { roots.has(id) == (@holds(id) and names.has(@name_of(id))) }
-  found = descendants(@nodes, @children, roots)
-  prove every id, node in @nodes {
-    every table in node.order { @holds(table) and (found.has(id) or not found.has(table)) }
-  } by {
-    ancestors_are_shorter(@nodes, id)
-    heirs_are_included(@nodes, found, id)
-  }
-
-  prove every id in found {
-    any root in roots { @order_of(id).has(root) and names.has(@name_of(root)) }
-  }
-
-  prove every id in found { @inherits_from_named(id, names) }
-  found
+  names.filter_map(name => @ids.get(name))
 }

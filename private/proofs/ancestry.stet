@@ -32,19 +32,14 @@ proof fn follows_parents(nodes: Map<Id, Node>, id: Id) {
   }
 }
 
-proof fn roots_inherit(nodes: Map<Id, Node>, roots: Set<Id>) {
+proof fn roots_inherit(nodes: Map<Id, Node>, roots: [Id]) {
   require is_ordered(nodes), every root in roots { nodes.has(root) }
   claim every root in roots { inherits_from_any(nodes, root, roots) } by {
     follows_parents(nodes, root)
   }
 }
 
-proof fn children_inherit(
-  nodes: Map<Id, Node>,
-  children: Map<Id, Set<Id>>,
-  roots: Set<Id>,
-  id: Id,
-) {
+proof fn children_inherit(nodes: Map<Id, Node>, children: Map<Id, Set<Id>>, roots: [Id], id: Id) {
   require is_ordered(nodes),
     is_linked(nodes, children),
     nodes.has(id),
@@ -71,6 +66,28 @@ proof fn children_make_it_closed(
 
   prove every table, node in nodes {
     every parent in node.parents { is_child(children, parent, table) }
+  }
+}
+
+proof fn heirs_are_included(nodes: Map<Id, Node>, tables: Set<Id>, id: Id) {
+  require is_ordered(nodes), is_closed(nodes, tables), nodes.has(id)
+  claim tables.has(id) or every table in nodes[id].order { not tables.has(table) }
+  decreases nodes[id].order.size
+
+  comes_from_parents(nodes, id)
+  prove every parent in nodes[id].parents {
+    tables.has(parent) or every table in nodes[parent].order { not tables.has(table) }
+  } by {
+    heirs_are_included(nodes, tables, parent)
+  }
+}
+
+proof fn no_heir_is_missed(nodes: Map<Id, Node>, roots: [Id], tables: Set<Id>) {
+  require is_ordered(nodes), is_closed(nodes, tables), every root in roots { tables.has(root) }
+  claim every table: Id {
+    tables.has(table) or not inherits_from_any(nodes, table, roots)
+  } by {
+    if nodes.has(table) { heirs_are_included(nodes, tables, table) }
   }
 }
 

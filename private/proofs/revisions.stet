@@ -96,19 +96,6 @@ proof fn link_is_declared(
   prove ancestry.are_named_after(roster, parents[child], names)
 }
 
-proof fn heirs_are_included(nodes: Map<Id, Node>, tables: Set<Id>, id: Id) {
-  require is_ordered(nodes), is_closed(nodes, tables), nodes.has(id)
-  claim tables.has(id) or every table in nodes[id].order { not tables.has(table) }
-  decreases nodes[id].order.size
-
-  comes_from_parents(nodes, id)
-  prove every parent in nodes[id].parents {
-    tables.has(parent) or every table in nodes[parent].order { not tables.has(table) }
-  } by {
-    heirs_are_included(nodes, tables, parent)
-  }
-}
-
 proof fn sorted_is_lined_up(
   ancestry: Ancestry,
   roster: Roster,
@@ -120,6 +107,18 @@ proof fn sorted_is_lined_up(
   claim ancestry.is_lined_up(roster, parents, sorted)
 
   plan_starts(ancestry, roster, parents, sorted)
+}
+
+proof fn heirs_hold_touched(ancestry: Ancestry, touched: Set<Text>, roots: [Id]) {
+  require every id: Id {
+    roots.has(id) == (ancestry.holds(id) and touched.has(ancestry.name_of(id)))
+  }
+
+  claim every id: Id {
+    inherits_from_any(ancestry.nodes, id, roots) == ancestry.holds_touched(id, touched)
+  } by {
+    if ancestry.holds(id) { ancestors_are_shorter(ancestry.nodes, id) }
+  }
 }
 
 pub proof fn revision_is_faithful(

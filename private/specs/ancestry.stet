@@ -65,10 +65,8 @@ spec fn is_linked(nodes: Map<Id, Node>, children: Map<Id, Set<Id>>) -> Bool {
   }
 }
 
-spec fn inherits_from_any(nodes: Map<Id, Node>, table: Id, roots: Set<Id>) -> Bool {
-  opaque
-
-  nodes.has(table) and any root in roots { nodes[table].order.has(root) }
+spec fn inherits_from_any(nodes: Map<Id, Node>, table: Id, roots: [Id]) -> Bool {
+  any root in roots { order_in(nodes, table).has(root) }
 }
 
 // Whatever inherits from one of the tables is one of them.

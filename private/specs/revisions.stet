@@ -145,10 +145,6 @@ pub spec fn Ancestry.holds_touched(self, id: Id, touched: Set<Text>) -> Bool {
   any table in @order_of(id) { touched.has(@name_of(table)) }
 }
 
-spec fn Ancestry.inherits_from_named(self, id: Id, names: [Text]) -> Bool {
-  any table in @order_of(id) { names.has(@name_of(table)) }
-}
-
 // A name and an id that are both still in use belong together just if they did before.
 pub spec fn Ancestry.keeps_ids_of(self, before: Ancestry) -> Bool {
   every name, id in @ids {
