@@ -1,5 +1,5 @@
 // A list of edits, and what they add up to. Parents are only names here.
-import ./private/ancestry { Ancestry, Declared }
+import ./private/ancestry { Ancestry, Declared, is_repeated }
 import ./problems { BadStep, BatchProblem, Problem }
 import ./results { Entry }
 
@@ -298,12 +298,6 @@ spec fn Step.is_stopped_by(self, problem: Problem, exists: Bool) -> Bool {
 spec fn are_distinct(names: [Text]) -> Bool {
   every j in 0..names.size {
     every i in 0..j { names[i] != names[j] }
-  }
-}
-
-spec fn is_repeated(names: [Text], name: Str) -> Bool {
-  any j in 0..names.size {
-    any i in 0..j { names[i] == name and names[j] == name }
   }
 }
 

@@ -238,5 +238,8 @@ pub proof fn no_order_meets_a_circle(lists: [List<Int>], demands: [Demand], orde
   require is_circle(lists, demands)
   claim any list in lists { not respects(order, list) }
 
-  if every list in lists { respects(order, list) } { ranks_rise(demands, order, demands.size - 1) }
+  if every list in lists { respects(order, list) } {
+    ranks = demands.map(demand => (rank(order, demand.first), rank(order, demand.second)))
+    ranks_rise(ranks, demands.size - 1)
+  }
 }

@@ -24,7 +24,7 @@ proof fn unlisted_tables_are_unchanged<K: Key + Copy + Owned, V: Owned>(
       ancestry.order_is_consistent(after.ancestry, end)
       prove every id in after.order_of(table) {
         after.ancestry.name_of(id) == before.ancestry.name_of(id) and every key: K {
-          identical(after.entries.get(id, key), before.entries.get(id, key))
+          identical(after.entries.value_of(id, key), before.entries.value_of(id, key))
         }
       } by {
         name = after.ancestry.name_of(id)

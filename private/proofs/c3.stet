@@ -87,13 +87,14 @@ proof fn first_free_is_preferred(lists: [List<Int>], heads: [Size], merged: [Int
   claim prefers_earlier_lists(lists, merged + [item])
 }
 
-proof fn ranks_rise(demands: [Demand], order: [Int], last: Int) {
-  require 0 <= last < demands.size
-  require every demand in demands { rank(order, demand.first) < rank(order, demand.second) }
-  require every at in 1..demands.size { demands[at - 1].second == demands[at].first }
-  claim rank(order, demands[0].first) < rank(order, demands[last].second)
+// Each pair has the ranks of a demand's two items. If every demand of a chain is met, the chain
+// ends later than it starts, so it isn't a circle.
+pub proof fn ranks_rise(ranks: [(Int, Int)], last: Int) {
+  require 0 <= last < ranks.size, every pair in ranks { pair.0 < pair.1 }
+  require every at in 1..ranks.size { ranks[at - 1].1 == ranks[at].0 }
+  claim ranks[0].0 < ranks[last].1
 
-  if last > 0 { ranks_rise(demands, order, last - 1) }
+  if last > 0 { ranks_rise(ranks, last - 1) }
 }
 
 spec fn left_in(lists: [List<Int>], heads: [Size], at: Int) -> Int {

@@ -8,18 +8,6 @@ proof fn ranks_follow(order: [Id], list: [Id], first: Id, second: Id) {
   claim c3.rank(order, first) < c3.rank(order, second)
 }
 
-proof fn demands_rise(ancestry: Ancestry, demands: [Demand], order: [Id], last: Int) {
-  require 0 <= last < demands.size
-  require every demand in demands {
-    ancestry.rank(order, demand.first) < ancestry.rank(order, demand.second)
-  }
-
-  require every at in 1..demands.size { demands[at - 1].second == demands[at].first }
-  claim ancestry.rank(order, demands[0].first) < ancestry.rank(order, demands[last].second)
-
-  if last > 0 { demands_rise(ancestry, demands, order, last - 1) }
-}
-
 proof fn no_merge_meets_a_clash(
   ancestry: Ancestry,
   clash: Clash,
@@ -49,7 +37,10 @@ proof fn no_merge_meets_a_clash(
       ranks_follow(order, list, first, second)
     }
 
-    demands_rise(ancestry, clash.demands, order, clash.demands.size - 1)
+    ranks = clash.demands.map(
+      demand => (ancestry.rank(order, demand.first), ancestry.rank(order, demand.second))
+    )
+    c3.ranks_rise(ranks, clash.demands.size - 1)
   }
 }
 

@@ -1,6 +1,14 @@
 // When a single edit is possible, and what makes its refusal true.
 part of ancestry
 
+// A single edit is planned among the tables that there are now.
+spec fn Ancestry.same_tables(self) -> Roster { Roster { next_id: @next_id } }
+
+// The map gives new parents to just one table, as a single edit does.
+spec fn is_single(parents: Map<Id, List<Id>>, id: Id, new_parents: [Id]) -> Bool {
+  parents.has(id) and parents[id] == new_parents and every table, _ in parents { table == id }
+}
+
 // The name is free, and some order of the ancestors respects the parents and all of their orders.
 pub spec fn Ancestry.can_add(self, name: Str, parent_names: [Str]) -> Bool {
   @id_of(name) is none and @knows_all(parent_names) and any order: List<Id> {
@@ -61,11 +69,6 @@ spec fn Ancestry.stops_planning(self, problem: Problem, id: Id, new_parents: [Id
   }
 }
 
-// The map gives new parents to just one table, as a single edit does.
-spec fn is_single(parents: Map<Id, List<Id>>, id: Id, new_parents: [Id]) -> Bool {
-  parents.has(id) and parents[id] == new_parents and every table, _ in parents { table == id }
-}
-
 // The path leads from `id` back to it, and each table would have the next as a parent.
 spec fn Ancestry.is_cycle(self, path: [Text], id: Id, new_parents: [Id]) -> Bool {
   path.size >= 2
@@ -88,12 +91,13 @@ spec fn Ancestry.ids_of(self, names: [Str]) -> [Id] { names.map(name => @id_of(n
 spec fn Ancestry.is_bad_list(self, problem: Problem, names: [Str]) -> Bool {
   match problem {
     :unknown_table(name) => names.has(name) and @id_of(name) is none
-    :repeated_parent(name) => any j in 0..names.size {
-      any i in 0..j { names[i] == name and names[j] == name }
-    }
+    :repeated_parent(name) => is_repeated(names, name)
     else => false
   }
 }
 
-// A single edit is planned among the tables that there are now.
-spec fn Ancestry.same_tables(self) -> Roster { Roster { next_id: @next_id } }
+pub spec fn is_repeated(names: [Str], name: Str) -> Bool {
+  any j in 0..names.size {
+    any i in 0..j { names[i] == name and names[j] == name }
+  }
+}
