@@ -1,3 +1,6 @@
+// The walk that lines up a batch's tables, by itself.
+import ../private/sorting { Cycle, parents_first }
+
 type Table = Int where 0 <= it < 6
 
 test "tables come after their parents, or there's a real cycle" (

@@ -1,3 +1,6 @@
+// The C3 merge by itself.
+import ../private/c3 { Deadlock, Demand, merge }
+
 expect merge([]) == []
 expect merge([[], [1, 2], []]) == [1, 2]
 

@@ -1,26 +1,17 @@
 // Detaching a table, as a caller sees it.
-import lineage { Clash, Definition, Demand, Hierarchy, NotInOrder, Problem }
+import lineage { Clash, Demand, Hierarchy, NotInOrder }
+import ./helpers { Themes, describe, night_themes, problem_of }
 
-type Themes = Hierarchy<Text, Text>
-
-fn night_themes() -> Themes {
-  var themes = Themes.new()
-  themes.add_table("base")
-  for table in ["dark", "contrast"] { themes.add_table(table, ["base"]) }
-  themes.add_table("night", ["dark", "contrast"])
-  themes.set("base", "text", "charcoal")
+// Night inherits something from each of the other three.
+fn styled_themes() -> Themes {
+  var themes = night_themes()
   themes.set("base", "border", "thin")
   themes.set("dark", "background", "slate")
-  themes.set("contrast", "text", "yellow")
   themes
 }
 
-fn describe(found: Definition<Text>?) -> Text {
-  if found is some(definition) { "{definition.value} from {definition.table}" } else { "nothing" }
-}
-
 test "a detached table owns all that it inherited" {
-  var themes = night_themes()
+  var themes = styled_themes()
   expect themes.detach("night") == ["night"]
   expect themes.order("night") == ["night"] and themes.parents("night") == []
   expect themes.own_keys("night").sorted() == ["background", "border", "text"]
@@ -31,7 +22,7 @@ test "a detached table owns all that it inherited" {
 }
 
 test "a detached table stays as it is while its former ancestors change" {
-  var themes = night_themes()
+  var themes = styled_themes()
   themes.detach("night")
   themes.set("base", "border", "wide")
   themes.set("base", "font", "serif")
@@ -40,7 +31,7 @@ test "a detached table stays as it is while its former ancestors change" {
 }
 
 test "a table keeps its own entry, and nothing is left behind it" {
-  var themes = night_themes()
+  var themes = styled_themes()
   themes.set("night", "text", "lime")
   themes.detach("night")
   expect themes.get("night", "text") == "lime"
@@ -49,7 +40,7 @@ test "a table keeps its own entry, and nothing is left behind it" {
 }
 
 test "a copied entry can change a descendant's answer, even one that's remembered" {
-  var themes = night_themes()
+  var themes = styled_themes()
   if each(false, true) { themes.remember("night", "text") }
   expect themes.detach("dark") == ["dark", "night"]
   expect themes.order("dark") == ["dark"]
@@ -60,7 +51,7 @@ test "a copied entry can change a descendant's answer, even one that's remembere
 }
 
 test "detaching a table with no parents changes nothing, and forgets nothing" {
-  var themes = night_themes()
+  var themes = styled_themes()
   expect themes.get("night", "text") == "yellow"
   before = copy themes
   expect themes.detach("base") == []
@@ -70,12 +61,12 @@ test "detaching a table with no parents changes nothing, and forgets nothing" {
 }
 
 test "only a table that exists can be detached" {
-  var themes = night_themes()
+  var themes = styled_themes()
   expect themes.detach("paper") fails :unknown_table("paper")
 }
 
 test "the copies stay a table's own when it's given parents again" {
-  var themes = night_themes()
+  var themes = styled_themes()
   themes.detach("night")
   themes.set_parents("night", ["dark"])
   expect themes.get("night", "text") == "yellow"
@@ -181,10 +172,9 @@ test "a detached table outlives its former ancestors" {
 test "a check foretells a detach's clash, which detaching the descendant clears" {
   var themes = night_themes()
   themes.add_table("poster", ["night", "contrast", "base"])
-  var refusals = List<Problem>()
-  themes.check_parents("contrast", []) catch problem { refusals.push(problem) }
-  _ = themes.detach("contrast") catch problem { refusals.push(problem) }
-  expect refusals is [:clash(checked), :clash(met)] and checked == met and met.table == "poster"
+  checked = problem_of(() => themes.check_parents("contrast", []))
+  expect checked is some(:clash(Clash { table: "poster", .. }))
+  expect problem_of(() => { themes.detach("contrast") }) == checked
 
   themes.detach("poster")
   expect themes.check_parents("contrast", []) succeeds

@@ -2,6 +2,7 @@
 // only what was declared, and works everything else out afresh for each question.
 import lineage { BadStep, Batch, BatchProblem, Clash, Definition, Hierarchy, Problem, Report }
 import random
+import ./helpers { problem_of }
 
 type Model { parents: Map<Text, List<Text>> = Map(), values: Map<(Text, Int), Int> = Map() }
 
@@ -119,11 +120,6 @@ type Step =
 
 type Pair { tables: Hierarchy<Int, Int> = Hierarchy.new(), model: Model = Model {} }
 
-fn outcome(change: fn() fails Problem) -> Problem? {
-  change() catch problem { return problem }
-  none
-}
-
 // Takes the step in both, and returns the refusal if there was one.
 fn Pair.apply(edit self, step: Step) -> Problem? {
   match step {
@@ -160,8 +156,8 @@ fn Pair.declare(edit self, table: Str, parents: [Text], is_new: Bool) -> Problem
     @model.objection(table, parents)
   }
 
-  checked = outcome(() => @tables.check_parents(table, parents))
-  refusal = outcome(() => {
+  checked = problem_of(() => @tables.check_parents(table, parents))
+  refusal = problem_of(() => {
     if is_new { @tables.add_table(table, parents) } else { @tables.set_parents(table, parents) }
   })
 
@@ -174,7 +170,7 @@ fn Pair.declare(edit self, table: Str, parents: [Text], is_new: Bool) -> Problem
 
 fn Pair.remove(edit self, table: Str) -> Problem? {
   children = @model.parents.filter((_, parents) => parents.has(table)).keys().sorted()
-  refusal = outcome(() => @tables.remove_table(table))
+  refusal = problem_of(() => @tables.remove_table(table))
   if not @model.parents.has(table) {
     expect refusal == :unknown_table(table)
   } else if not children.is_empty() {

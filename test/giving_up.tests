@@ -1,11 +1,10 @@
 // Giving up a batch, as a caller sees it.
 import lineage { BadStep, Batch, Entry, Hierarchy }
-
-unique type Voucher { code: Text }
+import ./helpers { Voucher }
 
 type Edits = Batch<Text, Voucher>
 
-fn describe(entries: [Entry<Text, Voucher>]) -> List<Text> {
+fn entry_lines(entries: [Entry<Text, Voucher>]) -> List<Text> {
   entries.map(entry => "{entry.table} {entry.key} {entry.value.code}")
 }
 
@@ -20,7 +19,7 @@ test "a value that can't be copied is saved from a batch with a bad step" {
   })
 
   entries = edits.give_up()
-  expect describe(entries) == ["base gift A1"]
+  expect entry_lines(entries) == ["base gift A1"]
   expect tables.own_keys("base").is_empty()
 
   for entry in take entries { retry.set(entry.table, entry.key, take entry.value) }
@@ -36,7 +35,7 @@ test "values come back in order, even those that a later step would have dropped
   edits.unset("base", "gift")
   edits.remove_table("dark")
   edits.set("paper", "prize", Voucher { code: "D4" })
-  expect describe(edits.give_up())
+  expect entry_lines(edits.give_up())
     == ["dark gift A1", "base gift B2", "dark gift C3", "paper prize D4"]
 }
 

@@ -1,24 +1,8 @@
 // Batches, as a caller sees them.
 import lineage { BadStep, Batch, Clash, Demand, Entry, Hierarchy, MissingParent, Report }
+import ./helpers { Themes, Voucher, night_themes }
 
-type Themes = Hierarchy<Text, Text>
 type Edits = Batch<Text, Text>
-
-fn night_edits() -> Edits {
-  var edits = Edits.new()
-  edits.add_table("night", ["dark", "contrast"])
-  for table in ["dark", "contrast"] { edits.add_table(table, ["base"]) }
-  edits.add_table("base")
-  edits.set("base", "text", "charcoal")
-  edits.set("contrast", "text", "yellow")
-  edits
-}
-
-fn night_themes() -> Themes {
-  var themes = Themes.new()
-  themes.apply_batch(night_edits())
-  themes
-}
 
 fn only_changed(tables: List<Text>) -> Report { Report { added: [], removed: [], changed: tables } }
 
@@ -29,8 +13,13 @@ fn refusal(themes: Themes, edits: Edits) -> Text? {
 }
 
 test "children can be added before their parents" {
-  var themes = Themes.new()
-  expect themes.apply_batch(night_edits())
+  var themes = Themes.new(), edits = Edits.new()
+  edits.add_table("night", ["dark", "contrast"])
+  for table in ["dark", "contrast"] { edits.add_table(table, ["base"]) }
+  edits.add_table("base")
+  edits.set("base", "text", "charcoal")
+  edits.set("contrast", "text", "yellow")
+  expect themes.apply_batch(edits)
     == Report { added: ["base", "contrast", "dark", "night"], removed: [], changed: [] }
 
   expect themes.order("night") == ["night", "dark", "contrast", "base"]
@@ -152,17 +141,15 @@ test "a batch forgets only the lookups that its steps would singly" {
   expect themes.remembered_count() == 1 and themes.get("night", "text") == "white"
 }
 
-unique type Ticket { number: Int }
-
 test "a batch can hold values that can't be copied" {
-  var tables = Hierarchy<Int, Ticket>.new(), edits = Batch<Int, Ticket>.new()
+  var tables = Hierarchy<Int, Voucher>.new(), edits = Batch<Int, Voucher>.new()
   edits.add_table("child", ["base"])
   expect tables.check_batch(edits) fails :missing_parent(_)
   edits.add_table("base")
-  for number in [7, 8] { edits.set("base", 1, Ticket { number }) }
+  for code in ["A1", "B2"] { edits.set("base", 1, Voucher { code }) }
   checked = tables.check_batch(edits)
   expect tables.apply_batch(edits) == checked
-  expect tables.find("child", 1)?.value.number == 8
+  expect tables.find("child", 1)?.value.code == "B2"
 }
 
 test "an empty batch is accepted, with three empty lists" {

@@ -1,3 +1,7 @@
+// What a batch's steps add up to, before any order is worked out.
+import ../batch { Batch, outline }
+import ../private/ancestry { Ancestry }
+
 type Edits = Batch<Int, Int>
 
 fn only_base() -> Ancestry {
