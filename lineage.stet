@@ -273,7 +273,7 @@ pub fn Hierarchy.set(edit self, table: Str, key: K, take value: V) -> ignorable 
     identical(@memo, old @memo)
   }
 
-  @define(@ancestry.id(table), key, value)
+  define(edit @entries, edit @memo, @ancestry.id(table), key, value)
 }
 
 // Removes the table's own definition of a key, and returns it. An inherited one then shows again.
@@ -294,7 +294,7 @@ pub fn Hierarchy.unset(edit self, table: Str, key: K) -> ignorable V? fails Prob
     identical(@memo, old @memo)
   }
 
-  @undefine(@ancestry.id(table), key)
+  undefine(edit @entries, edit @memo, @ancestry.id(table), key)
 }
 
 // Returns a copy of the first value that a key has along the table's order. It remembers where that

@@ -66,8 +66,8 @@ fn Hierarchy.edit_entries(edit self, take step: Step<K, V>) {
   // If the table isn't there, the batch removes it, with all that was set in it.
   id = @ancestry.id(step.table()) catch _ { return }
   match take step {
-    :set(_, key, value) => _ = @define(id, key, value)
-    :unset(_, key) => _ = @undefine(id, key)
+    :set(_, key, value) => _ = define(edit @entries, edit @memo, id, key, value)
+    :unset(_, key) => _ = undefine(edit @entries, edit @memo, id, key)
 
     // A later step adds the table again, with the same id.
     :remove_table(_) => {

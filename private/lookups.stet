@@ -23,19 +23,29 @@ fn Hierarchy.locate(edit self, table: Id, key: read K) -> Id? {
 }
 
 // A key's lookups are forgotten when a table gains or loses it. Replacing a value moves no lookup.
-inline fn Hierarchy.define(edit self, table: Id, key: read K, take value: V) -> V? {
-  proved require @ancestry.holds(table)
-
-  replaced = @entries.put(table, key, value)
-  if replaced is none { @memo.forget_key(key) }
+//
+// As methods, this and `undefine` would need a `proved require`, which stops the release of an
+// importer that calls `set` or `unset` only in a claim.
+fn define<K: Key + Copy + Owned, V: Owned>(
+  edit entries: Entries<K, V>,
+  edit memo: Memo<K>,
+  table: Id,
+  key: read K,
+  take value: V,
+) -> V? {
+  replaced = entries.put(table, key, value)
+  if replaced is none { memo.forget_key(key) }
   replaced
 }
 
-inline fn Hierarchy.undefine(edit self, table: Id, key: read K) -> V? {
-  proved require @ancestry.holds(table)
-
-  removed = @entries.remove(table, key)
-  if removed is not none { @memo.forget_key(key) }
+fn undefine<K: Key + Copy + Owned, V: Owned>(
+  edit entries: Entries<K, V>,
+  edit memo: Memo<K>,
+  table: Id,
+  key: read K,
+) -> V? {
+  removed = entries.remove(table, key)
+  if removed is not none { memo.forget_key(key) }
   removed
 }
 

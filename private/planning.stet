@@ -34,6 +34,7 @@ fn Ancestry.order_all(
   claim if fails clash { @is_clash(clash, roster, parents) }
 
   var orders = Map<Id, List<Id>>()
+  proof plan_starts(self, roster, parents, orders, sorted)
   for at, table in sorted {
     invariant every id: Id { orders.has(id) == sorted[..at].has(id) }
 
@@ -94,19 +95,28 @@ fn Ancestry.explain(
   proved require c3.is_circle(planned_lists(@nodes, planned, parents), deadlock.demands)
   claim result.table == table and @is_circle(result, roster, parents, planned)
 
-  demands = deadlock.demands.map(demand => Demand {
-    first: @final_name(roster, demand.first),
-    second: @final_name(roster, demand.second),
-    source: if parents.get(demand.list) is some(parent) {
-      :order_of(@final_name(roster, parent))
-    } else {
-      :parents_of(table)
-    },
-  })
+  // This is a loop, since an importer's release can't prove a `map` that calls `final_name`.
+  var demands = List<Demand>()
+  for at, demand in deadlock.demands {
+    invariant every named in demands { @is_made(named, table, roster, parents, planned) }
+    invariant demands.size == at and every i, named in demands {
+      named.first == @name_after(roster, deadlock.demands[i].first)
+        and named.second == @name_after(roster, deadlock.demands[i].second)
+    }
 
-  // Each demand is true by itself. Without this, an importer's release may not find the proof.
-  prove every at, demand in demands { @is_made(demand, table, roster, parents, planned) } by {
-    naming_keeps_demand(self, roster, parents, planned, table, deadlock.demands[at], demand)
+    named = Demand {
+      first: @final_name(roster, demand.first),
+      second: @final_name(roster, demand.second),
+      source: if parents.get(demand.list) is some(parent) {
+        :order_of(@final_name(roster, parent))
+      } else {
+        :parents_of(table)
+      },
+    }
+
+    // Each demand is true by itself. Without this, an importer's release may not find the proof.
+    proof naming_keeps_demand(self, roster, parents, planned, table, demand, named)
+    demands.push(named)
   }
 
   Clash { table, demands }
@@ -114,7 +124,7 @@ fn Ancestry.explain(
 
 fn Ancestry.final_name(self, roster: Roster, id: Id) -> Text {
   proved require @fits(roster) and @holds_after(roster, id)
-  claim @id_after(roster, result) == id
+  claim result == @name_after(roster, id) and @id_after(roster, result) == id
 
   roster.names.get(id) else @nodes[id].name
 }

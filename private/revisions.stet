@@ -75,7 +75,10 @@ fn Ancestry.stale_tables(self, declared: Declared) -> Set<Id> {
   claim if @are_new(declared) { result.is_empty() }
 
   moved = declared.keys().filter(name => declared[name] != @parent_names(name))
-  @family(@tables_named(moved))
+  roots = @tables_named(moved)
+  prove if @are_new(declared) { roots.is_empty() }
+  prove every name, id in @ids { roots.has(id) or not moved.has(name) }
+  @family(roots)
 }
 
 // Returns the tables that have to be built, with the names of their parents.
@@ -156,9 +159,8 @@ fn Ancestry.changed_tables(self, revision: Revision, touched: Set<Text>) -> List
   // If a table's order stays the same, it holds a touched table afterwards just if it does now.
   prove every name: Text { touched.keys().has(name) == touched.has(name) }
   roots = @tables_named(touched.keys())
-  proof heirs_hold_touched(self, touched, roots)
   var changed = @family(roots)
-  prove every id: Id { changed.has(id) == @holds_touched(id, touched) }
+  proof heirs_hold_touched(self, touched, roots, changed)
   stale = revision.roster.stale
   for id in stale {
     invariant every each: Id {

@@ -174,8 +174,6 @@ proof fn family_is_lined_up(ancestry: Ancestry, id: Id, parents: Map<Id, List<Id
   claim ancestry.is_lined_up(ancestry.same_tables(), parents, family)
 
   prove every parent in parents[id] { not family.has(parent) }
-
-  plan_starts(ancestry, ancestry.same_tables(), parents, family)
 }
 
 proof fn comes_from_parents(nodes: Map<Id, Node>, id: Id) {

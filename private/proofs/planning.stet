@@ -2,16 +2,33 @@
 part of ancestry
 
 // `sorted` has every table that needs a new order, each after its parents.
+//
+// This is in a `proved require`, so it mustn't build a Map, even an empty one. That would stop the
+// release of an importer that has `must terminate`.
 spec fn Ancestry.is_lined_up(
   self,
   roster: Roster,
   parents: Map<Id, List<Id>>,
   sorted: [Id],
 ) -> Bool {
-  @is_partial_plan(roster, parents, Map(), sorted)
+  @spares_the_rest(roster, parents, sorted)
     and (every id, _ in roster.names { sorted.has(id) and parents.has(id) })
     and @holds_all_after(roster, sorted)
     and every at, table in sorted { @is_ready(roster, parents, sorted[at..], table) }
+}
+
+// A table that isn't pending keeps its parents, and they aren't pending either.
+spec fn Ancestry.spares_the_rest(
+  self,
+  roster: Roster,
+  parents: Map<Id, List<Id>>,
+  pending: [Id],
+) -> Bool {
+  every table: Id {
+    if @holds_after(roster, table) and not pending.has(table) {
+      @holds(table) and not parents.has(table) and @is_ready(roster, parents, pending, table)
+    }
+  }
 }
 
 spec fn Ancestry.holds_lists(self, roster: Roster, lists: [List<Id>]) -> Bool {
@@ -72,21 +89,15 @@ proof fn plan_starts(
   ancestry: Ancestry,
   roster: Roster,
   parents: Map<Id, List<Id>>,
+  orders: Map<Id, List<Id>>,
   pending: [Id],
 ) {
-  require every table: Id {
-    if ancestry.holds_after(roster, table) and not pending.has(table) {
-      ancestry.holds(table)
-        and not parents.has(table)
-        and ancestry.is_ready(roster, parents, pending, table)
-    }
-  }
-
-  claim ancestry.is_partial_plan(roster, parents, Map(), pending)
+  require ancestry.spares_the_rest(roster, parents, pending), orders.is_empty()
+  claim ancestry.is_partial_plan(roster, parents, orders, pending)
 
   prove every _, node in ancestry.nodes {
     identical(
-      planned_lists(ancestry.nodes, Map(), node.parents),
+      planned_lists(ancestry.nodes, orders, node.parents),
       lists_to_merge(ancestry.nodes, node.parents),
     )
   }

@@ -105,18 +105,18 @@ proof fn sorted_is_lined_up(
   require ancestry.fits(roster), ancestry.are_linked(roster, parents)
   require sorting.is_sorted(parents, sorted), every id: Id { sorted.has(id) == parents.has(id) }
   claim ancestry.is_lined_up(roster, parents, sorted)
-
-  plan_starts(ancestry, roster, parents, sorted)
 }
 
-proof fn heirs_hold_touched(ancestry: Ancestry, touched: Set<Text>, roots: [Id]) {
+proof fn heirs_hold_touched(ancestry: Ancestry, touched: Set<Text>, roots: [Id], heirs: Set<Id>) {
   require every id: Id {
     roots.has(id) == (ancestry.holds(id) and touched.has(ancestry.name_of(id)))
   }
 
-  claim every id: Id {
-    inherits_from_any(ancestry.nodes, id, roots) == ancestry.holds_touched(id, touched)
-  } by {
+  require every id: Id {
+    heirs.has(id) == inherits_from_any(ancestry.nodes, id, roots)
+  }
+
+  claim every id: Id { heirs.has(id) == ancestry.holds_touched(id, touched) } by {
     if ancestry.holds(id) { ancestors_are_shorter(ancestry.nodes, id) }
   }
 }

@@ -27,6 +27,10 @@ spec fn revised_id(ids: Map<Text, Id>, roster: Roster, name: Str) -> Id? {
   if ids.get(name) is some(id) and not roster.stale.has(id) { id } else { none }
 }
 
+spec fn Ancestry.name_after(self, roster: Roster, id: Id) -> Text {
+  roster.names.get(id) else @name_of(id)
+}
+
 spec fn Ancestry.holds_after(self, roster: Roster, id: Id) -> Bool {
   roster.names.has(id) or (@holds(id) and not roster.stale.has(id))
 }
