@@ -5,6 +5,9 @@ A release proves the package's claims again, for the program's types and with ju
 calls, so it can fail where the package's own proofs pass. Arguments pick tests by name, as in
 `slow/importers.py -k claim`.
 
+Each program begins by saying which failure it guards against. Those in claims/, and every_call,
+are released once for each kind of value in values/.
+
 The programs' names end in .in, so that stet doesn't take them for modules of the package.
 """
 import re
@@ -56,50 +59,63 @@ class Importers(unittest.TestCase):
         run(folder, "stet", "release")
         self.assertEqual(run(folder, "out/main").splitlines(), list(prints))
 
-    def test_claim_about_a_found_definition(self):
-        self.releases(source("paint"))
+    def test_claim_about_uncalled_find(self):
+        self.releases(source("claim_about_uncalled_find"))
 
     def test_false_claim_is_refused(self):
-        folder = self.project(source("paint").replace('find(name, "text")', 'find(name, "border")'))
+        true_claim = source("claim_about_uncalled_find")
+        folder = self.project(true_claim.replace('find(name, "text")', 'find(name, "border")'))
         self.assertRegex(run(folder, "stet", "release", status=1), "FAILED: the claim at src/main")
 
-    def test_claims_about_a_detached_table(self):
-        self.releases(source("detach"))
+    def test_claims_about_uncalled_lookups(self):
+        self.releases(source("claims_about_uncalled_lookups"))
 
-    def test_claims_about_lookups_after_each_call(self):
+    def test_claim_about_uncalled_set(self):
+        self.releases(source("claim_about_uncalled_set"))
+
+    def test_must_terminate(self):
+        self.releases(source("must_terminate"))
+
+    def test_claims_for_each_kind_of_value(self):
         # They're separate programs, since one that builds more of the package can hide a fault.
         for values in names("values"):
-            for call in names("claims"):
-                with self.subTest(values=values, call=call):
-                    self.releases(source(f"claims/{call}"), values)
+            for program in names("claims"):
+                with self.subTest(values=values, program=program):
+                    self.releases(source(f"claims/{program}"), values)
 
     def test_every_call(self):
         for values in names("values"):
             with self.subTest(values=values):
                 self.releases(source("every_call"), values)
 
-    def test_values_that_hold_a_function(self):
-        self.releases(source("rules"), prints=["blade, sword", "blade, sword", "42", "22", "42"])
+    def test_function_value_only_set(self):
+        self.releases(source("function_value_only_set"), prints=["damage"])
 
-    def test_only_a_batch_of_values_that_hold_a_function(self):
-        self.releases(source("rule_in_batch"), prints=["sword"])
+    def test_function_field_only_batched(self):
+        self.releases(source("function_field_only_batched"), prints=["sword"])
 
-    def test_values_that_are_functions(self):
-        self.releases(source("functions"), prints=["42", "0 0 blade", "42", "22"])
+    def test_function_values_are_callable(self):
+        lines = ["42", "0 0 blade", "42", "22"]
+        self.releases(source("function_values_are_callable"), prints=lines)
 
-    def test_only_setting_an_entry_to_a_function(self):
-        self.releases(source("function_in_entry"), prints=["damage"])
+    def test_function_fields_are_callable(self):
+        lines = ["blade, sword", "blade, sword", "42", "22", "42"]
+        self.releases(source("function_fields_are_callable"), prints=lines)
 
-    def test_giving_up_values_that_cannot_be_copied(self):
-        refusal = "step 2: base is listed as a parent more than once"
-        self.releases(source("vouchers"), prints=[refusal, "base gift A1", "A1"])
+    def test_uncopyable_value_is_given_back(self):
+        lines = ["step 2: base is listed as a parent more than once", "base gift A1", "A1"]
+        self.releases(source("uncopyable_value_is_given_back"), prints=lines)
 
-    def test_library_for_python(self):
-        folder = self.project(source("library"))
+    def test_data_modules_are_importable(self):
+        lines = ["0 added, and there's no table named paper"]
+        self.releases(source("data_modules_are_importable"), prints=lines)
+
+    def test_library_exports_refusals(self):
+        folder = self.project(source("library_exports_refusals"))
         run(folder, "stet", "release", "src/main.stet", "--lib", "python", "-o", "dist")
         [wheel] = folder.glob("dist/*.whl")
         shutil.unpack_archive(wheel, folder, "zip")
-        caller = shutil.copy(PROGRAMS / "library_caller.py", folder)
+        caller = shutil.copy(PROGRAMS / "library_exports_refusals.py", folder)
         self.assertEqual(
             run(folder, "python3", caller).splitlines(),
             [
@@ -124,9 +140,10 @@ class Importers(unittest.TestCase):
                 options = ["--lib", language, "--name", name, "-o", "dist"]
                 run(folder, "stet", "release", "src/main.stet", *options)
 
-    def test_inside_of_a_hierarchy_is_out_of_reach(self):
-        refusals = run(self.project(source("intruder")), "stet", "check", status=1)
-        for number, line in enumerate(source("intruder").splitlines(), 1):
+    def test_private_parts_are_out_of_reach(self):
+        text = source("private_parts_are_out_of_reach")
+        refusals = run(self.project(text), "stet", "check", status=1)
+        for number, line in enumerate(text.splitlines(), 1):
             error = rf"src/main.stet:{number}:\d+: error:"
             if line.startswith("import local/lineage/private/"):
                 self.assertRegex(refusals, f"{error} unknown-module: .* isn't public")

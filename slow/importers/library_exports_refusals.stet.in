@@ -1,4 +1,5 @@
-// A library that passes on a refusal and returns a report.
+// A library that passes on a refusal and returns a report. Its release says `not-exportable` if
+// those types aren't declared in pub modules.
 import local/lineage { Batch, BatchProblem, Hierarchy, Problem, Report }
 
 export fn order_of(table: Str) -> List<Text> fails Problem {

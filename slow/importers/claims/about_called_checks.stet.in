@@ -1,4 +1,5 @@
-// Unlike its neighbors, this calls what its claims are about, as README.md says that it has to.
+// An importer has to be able to prove claims about `check_parents` and `check_batch`. Unlike its
+// neighbors, this calls what its claims are about, as README.md says that it has to.
 import local/lineage { Batch, Hierarchy, Problem }
 import ./values { Value, sample }
 

@@ -1,3 +1,4 @@
+// An importer has to be able to prove what follows from a batch's report, without making a lookup.
 import local/lineage { Batch, BatchProblem, Hierarchy, Report }
 import ./values { Value, sample }
 

@@ -1,3 +1,5 @@
+// An importer has to be able to prove that `detach` keeps a value, even one that has no `==`,
+// without making a lookup.
 import local/lineage { Hierarchy, Problem }
 import ./values { Value, sample }
 

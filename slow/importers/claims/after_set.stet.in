@@ -1,3 +1,4 @@
+// An importer has to be able to prove what lookups give after `set`, without making them.
 import local/lineage { Hierarchy, Problem }
 import ./values { Value, sample }
 

@@ -1,4 +1,4 @@
-"""Calls library.stet, from the folder that its wheel is unpacked in."""
+"""Calls the library of the same name, from the folder that its wheel is unpacked in."""
 import stet_main as library
 
 print(library.order_of("base"))

@@ -1,4 +1,5 @@
-// Each import from private/ has to be refused, and so does each function.
+// An importer mustn't reach inside a hierarchy or a batch. So each import from private/ has to be
+// refused, and so does each function.
 import local/lineage { Batch, Hierarchy }
 import local/lineage/private/ancestry
 import local/lineage/private/entries

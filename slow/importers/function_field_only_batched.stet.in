@@ -1,4 +1,6 @@
-// Applies a batch whose values hold a function, and makes no other call.
+// Only applies a batch whose values hold a function. Its release "doesn't get past
+// `Hierarchy.check_batch`" if claims read entries through ordinary code. Keep it this small, since
+// more calls could hide that.
 import local/lineage { Batch, Hierarchy }
 
 data Rule { f: fn(Int) -> Int }

@@ -1,3 +1,4 @@
+// An importer has to be able to prove that `get` agrees with `find`, without calling `find`.
 import local/lineage { Hierarchy, Problem }
 import ./values { Value, sample }
 

@@ -1,4 +1,5 @@
-// Item prototypes whose values hold a function.
+// Values that hold a function have to release, and be the right ones to call when `find` and
+// `find_next` lend them.
 import local/lineage { Batch, Definition, Hierarchy }
 
 data Rule { f: fn(Int) -> Int }

@@ -1,4 +1,5 @@
-// Item prototypes whose values are functions.
+// Values that are functions have to release, and be the right ones to call after `set`, `get`,
+// `detach` and a batch.
 import local/lineage { Batch, Hierarchy }
 
 type Rule = fn(Int) -> Int

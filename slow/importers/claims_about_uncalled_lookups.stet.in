@@ -1,4 +1,6 @@
-// Claims something of each kind of lookup, and makes none of them.
+// Claims something of `find`, `find_next` and `overrides`, and calls none of them, which can stop a
+// release with "assumes a claim that isn't confirmed". Unlike claims/after_detach, it doesn't even
+// call `set`, since building more of the package could hide that.
 import local/lineage { Hierarchy, Problem }
 
 fn detach(edit tables: Hierarchy<Int, Int>, name: Str) fails Problem {

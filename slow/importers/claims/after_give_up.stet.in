@@ -1,3 +1,4 @@
+// An importer has to be able to prove that `give_up` returns the very value that was set.
 import local/lineage { Batch, Entry }
 import ./values { Value, sample }
 

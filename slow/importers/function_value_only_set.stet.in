@@ -1,4 +1,5 @@
-// Sets one entry to a function.
+// Only sets an entry to a function. Its release finds no proof of `Entries.put` if values aren't
+// stored inside a record. Keep it this small, since more calls could hide that.
 import local/lineage { Hierarchy }
 
 fn double(n: Int) -> Int { n * 2 }

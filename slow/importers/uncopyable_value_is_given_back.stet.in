@@ -1,4 +1,4 @@
-// Saves a value that can't be copied from a batch with a bad step.
+// A value that can't be copied has to release, and not be lost in a batch with a bad step.
 import local/lineage { Batch, Hierarchy }
 
 unique type Voucher { code: Text }

@@ -1,4 +1,6 @@
-// Claims something of a lookup that it never makes.
+// Claims something of `find`, and never calls it. Its release stops with "assumes a claim that
+// isn't confirmed" if a private helper of `find` has a `proved require` and isn't inline. Keep it
+// this small, since more calls could hide that.
 import local/lineage { Hierarchy, Problem }
 
 fn paint(edit themes: Hierarchy<Text, Text>, name: Str) fails Problem {
