@@ -142,7 +142,7 @@ pub fn Hierarchy.detach<K, V: Owned + Copy>(edit self, table: Str) -> ignorable 
   proof ancestry.order_is_consistent(@ancestry, id)
   if @ancestry.parents(id).is_empty() { return [] }
   order = copy @ancestry.order(id)
-  family = @ancestry.family([id]).keys()
+  family = @ancestry.family([id]).into_list()
   prove every other: Id { family.has(other) == @ancestry.order_of(other).has(id) }
   redraw = @ancestry.sorted_names(family)
   @ancestry.set_parents(id, [])

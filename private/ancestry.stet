@@ -219,26 +219,25 @@ fn Ancestry.plan(self, id: Id, new_parents: [Id]) -> Map<Id, List<Id>> fails Pro
   parents[id] = new_parents
   prove is_single(parents, id, new_parents)
   family = @family([id])
-  affected = @shortest_order_first(family)
-  proof descendants_are_family(@nodes, id, family, affected)
+  spec found = family
+  affected = @shortest_order_first(family.into_list())
+  proof descendants_are_family(@nodes, id, found, affected)
   proof family_is_lined_up(self, id, parents, affected)
   @order_all(Roster { next_id: @next_id }, parents, affected) catch clash { fail :clash(clash) }
 }
 
-// Lists the tables with each one after its present parents.
-fn Ancestry.shortest_order_first(self, tables: Set<Id>) -> List<Id> {
-  proved require every table in tables { @holds(table) }
+// Sorts the tables so that each comes after its present parents.
+fn Ancestry.shortest_order_first(self, take tables: List<Id>) -> List<Id> {
+  spec given = old tables
+  proved require @holds_all(given)
   claim has_parents_first(@nodes, result)
-  claim every table: Id { result.has(table) == tables.has(table) }
-
-  var sorted = tables.keys()
-  prove every table: Id { sorted.has(table) == tables.has(table) }
+  claim every table: Id { result.has(table) == given.has(table) }
 
   // A table's order is longer than its parents' orders.
-  sorted.sort_by_int(table => @nodes[table].order.size)
-  prove every table: Id { sorted.has(table) == tables.has(table) }
-  proof sorting_puts_parents_first(@nodes, sorted)
-  sorted
+  tables.sort_by_int(table => @nodes[table].order.size)
+  prove every table: Id { tables.has(table) == given.has(table) }
+  proof sorting_puts_parents_first(@nodes, tables)
+  tables
 }
 
 // Returns the first of these tables that is `ancestor`, or inherits from it.

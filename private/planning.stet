@@ -74,7 +74,15 @@ fn linearize(nodes: Map<Id, Node>, planned: Map<Id, List<Id>>, id: Id, parents: 
     c3.is_circle(planned_lists(nodes, planned, parents), deadlock.demands)
   }
 
-  var lists = parents.map(parent => planned.get(parent) else nodes[parent].order)
+  var lists = List<List<Id>>()
+  lists.reserve(parents.size + 1)
+  for at, parent in parents {
+    invariant lists.size == at
+      and every i, list in lists { list == planned_order(nodes, planned, parents[i]) }
+
+    lists.push(planned.get(parent) else nodes[parent].order)
+  }
+
   lists.push(parents)
   prove lists == planned_lists(nodes, planned, parents)
   var order = c3.merge(lists)
@@ -97,6 +105,7 @@ fn Ancestry.explain(
 
   // This is a loop, since an importer's release can't prove a `map` that calls `final_name`.
   var demands = List<Demand>()
+  demands.reserve(deadlock.demands.size)
   for at, demand in deadlock.demands {
     invariant every named in demands { @is_made(named, table, roster, parents, planned) }
     invariant demands.size == at and every i, named in demands {
@@ -122,7 +131,7 @@ fn Ancestry.explain(
   Clash { table, demands }
 }
 
-fn Ancestry.final_name(self, roster: Roster, id: Id) -> Text {
+fn Ancestry.final_name(self, roster: Roster, id: Id) -> Str {
   proved require @fits(roster) and @holds_after(roster, id)
   claim result == @name_after(roster, id) and @id_after(roster, result) == id
 
