@@ -209,15 +209,11 @@ fn Ancestry.plan(self, id: Id, new_parents: [Id]) -> Map<Id, List<Id>> fails Pro
 
   claim if fails problem { @stops_planning(problem, id, new_parents) }
 
-  if @heir_among(new_parents, id) is some(parent) {
-    cycle = @names([id] + @path(parent, id))
-    prove @is_cycle(cycle, id, new_parents)
-    fail :cycle(cycle)
-  }
+  if @heir_among(new_parents, id) is some(parent) { fail :cycle(@names([id] + @path(parent, id))) }
 
+  // With no cycle, the new parents keep their orders, so the table itself can be planned first.
   var parents = Map<Id, List<Id>>()
   parents[id] = new_parents
-  prove is_single(parents, id, new_parents)
   family = @family([id])
   spec found = family
   affected = @shortest_order_first(family.into_list())
@@ -235,7 +231,6 @@ fn Ancestry.shortest_order_first(self, take tables: List<Id>) -> List<Id> {
 
   // A table's order is longer than its parents' orders.
   tables.sort_by_int(table => @nodes[table].order.size)
-  prove every table: Id { tables.has(table) == given.has(table) }
   proof sorting_puts_parents_first(@nodes, tables)
   tables
 }

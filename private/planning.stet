@@ -38,18 +38,17 @@ fn Ancestry.order_all(
   for at, table in sorted {
     invariant every id: Id { orders.has(id) == sorted[..at].has(id) }
 
-    // Each order so far is right, and holds no table that's to go.
+    // Each order so far is right.
     invariant @is_partial_plan(roster, parents, orders, sorted[at..])
+
+    // None holds a table that's to go, so a clash has a name for each table that it quotes.
     invariant every _, order in orders { @holds_all_after(roster, order) }
 
     listed = parents.get(table) else @nodes[table].parents
-    prove listed == planned_parents(@nodes, parents, table)
     proof next_is_ready(self, roster, parents, sorted, at)
     proof lists_are_held(self, roster, orders, listed)
     order = linearize(@nodes, orders, table, listed) catch deadlock {
-      clash = @explain(deadlock, roster, @final_name(roster, table), listed, proof_only(orders))
-      prove @is_stuck_at(clash, roster, parents, orders, sorted[at..])
-      fail clash
+      fail @explain(deadlock, roster, @final_name(roster, table), listed, proof_only(orders))
     }
 
     proof merge_is_held(self, roster, table, planned_lists(@nodes, orders, listed), order)
@@ -84,7 +83,6 @@ fn linearize(nodes: Map<Id, Node>, planned: Map<Id, List<Id>>, id: Id, parents: 
   }
 
   lists.push(parents)
-  prove lists == planned_lists(nodes, planned, parents)
   var order = c3.merge(lists)
   order.insert(0, id)
   order
@@ -107,6 +105,7 @@ fn Ancestry.explain(
   var demands = List<Demand>()
   demands.reserve(deadlock.demands.size)
   for at, demand in deadlock.demands {
+    // Each demand so far is made by the source that it names.
     invariant every named in demands { @is_made(named, table, roster, parents, planned) }
     invariant demands.size == at and every i, named in demands {
       named.first == @name_after(roster, deadlock.demands[i].first)
@@ -123,7 +122,7 @@ fn Ancestry.explain(
       },
     }
 
-    // Each demand is true by itself. Without this, an importer's release may not find the proof.
+    // Without this step, an importer's release may not find the proof.
     proof naming_keeps_demand(self, roster, parents, planned, table, demand, named)
     demands.push(named)
   }

@@ -34,9 +34,7 @@ proof fn follows_parents(nodes: Map<Id, Node>, id: Id) {
 
 proof fn roots_inherit(nodes: Map<Id, Node>, roots: [Id]) {
   require is_ordered(nodes), every root in roots { nodes.has(root) }
-  claim every root in roots { inherits_from_any(nodes, root, roots) } by {
-    follows_parents(nodes, root)
-  }
+  claim every root in roots { inherits_from_any(nodes, root, roots) }
 }
 
 proof fn children_inherit(nodes: Map<Id, Node>, children: Map<Id, Set<Id>>, roots: [Id], id: Id) {
@@ -47,7 +45,6 @@ proof fn children_inherit(nodes: Map<Id, Node>, children: Map<Id, Set<Id>>, root
   claim every child in children[id] {
     nodes.has(child) and inherits_from_any(nodes, child, roots)
   } by {
-    prove is_child(children, id, child)
     follows_parents(nodes, child)
   }
 }
@@ -63,10 +60,6 @@ proof fn children_make_it_closed(
   }
 
   claim is_closed(nodes, tables)
-
-  prove every table, node in nodes {
-    every parent in node.parents { is_child(children, parent, table) }
-  }
 }
 
 proof fn heirs_are_included(nodes: Map<Id, Node>, tables: Set<Id>, id: Id) {
@@ -162,7 +155,6 @@ proof fn applying_keeps_order(
   }
 }
 
-// With no cycle, the new parents keep their orders, so the table itself can be planned first.
 proof fn family_is_lined_up(ancestry: Ancestry, id: Id, parents: Map<Id, List<Id>>, family: [Id]) {
   require is_family(ancestry.nodes, id, family),
     parents.has(id),
@@ -172,8 +164,6 @@ proof fn family_is_lined_up(ancestry: Ancestry, id: Id, parents: Map<Id, List<Id
   }
 
   claim ancestry.is_lined_up(ancestry.same_tables(), parents, family)
-
-  prove every parent in parents[id] { not family.has(parent) }
 }
 
 proof fn comes_from_parents(nodes: Map<Id, Node>, id: Id) {

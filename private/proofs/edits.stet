@@ -59,7 +59,6 @@ proof fn refusals_rule_out_adding(ancestry: Ancestry, name: Str, names: [Str]) {
     if ancestry.stops_adding(problem, name, names) { not ancestry.can_add(name, names) }
   } by {
     parents = ancestry.ids_of(names)
-    prove planned_lists(ancestry.nodes, Map(), parents) == lists_to_merge(ancestry.nodes, parents)
     if ancestry.id_of(name) is none and ancestry.knows_all(names) {
       prove every order: List<Id> {
         not c3.is_merge(lists_to_merge(ancestry.nodes, parents), order)
@@ -178,7 +177,6 @@ proof fn no_plan_has_a_clash(
     }
 
     prove identical(planned_lists(nodes, partial, listed), planned_lists(nodes, whole, listed))
-    prove is_settled(nodes, parents, whole, table)
     order = planned_order(nodes, whole, table)
     no_merge_meets_a_clash(ancestry, clash, listed, partial, order[1..])
   }
@@ -212,15 +210,6 @@ proof fn single_edits_plan_alike(
 ) {
   require ancestry.is_plan_for(id, new_parents, orders), is_single(parents, id, new_parents)
   claim ancestry.is_plan(ancestry.same_tables(), parents, orders)
-
-  prove every other: Map<Id, List<Id>> {
-    every table: Id {
-      if is_single(other, id, new_parents) {
-        planned_parents(ancestry.nodes, other, table)
-          == planned_parents(ancestry.nodes, parents, table)
-      }
-    }
-  }
 }
 
 proof fn refusal_rules_out_plan(

@@ -150,8 +150,6 @@ proof fn plan_grows(
         and is_settled(nodes, parents, after, table)
     }
   } by {
-    prove table == next or not sorted[at..].has(table)
-    prove not planned_parents(nodes, parents, table).has(next)
     map_same(
       planned_parents(nodes, parents, table),
       parent => planned_order(nodes, before, parent),
@@ -179,8 +177,6 @@ proof fn following_keeps_order(
   prove every table, node in after {
     is_linearization(table, lists_to_merge(after, node.parents), node.order)
   } by {
-    prove is_settled(before.nodes, parents, orders, table)
-    prove every parent in node.parents { after.has(parent) }
     prove identical(
       lists_to_merge(after, node.parents),
       planned_lists(before.nodes, orders, node.parents),
