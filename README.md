@@ -1,10 +1,14 @@
 # lineage
-Keyed tables that inherit entries from several parents, for themes, item prototypes and document
-styles. Each table's ancestors are put in C3 order, as Python does for classes, and a lookup takes
-the first definition along that order. An edit that would leave any table without a consistent order
-is refused, with the demands that clash.
+This package gives you keyed tables that inherit entries from several parents. It's for things like
+themes, item prototypes and document styles, which often build on more than one base.
 
-Add it to a project with `stet add PATH/TO/THIS/FOLDER local/lineage`.
+You add named tables, give each a list of parents, and set entries in them. The package puts each
+table's ancestors in C3 order, as Python does for classes, and a lookup takes the first definition
+along that order. An edit that would leave any table without a consistent order is refused, with the
+demands that clash.
+
+Add it to a project with `stet add PATH/TO/THIS/FOLDER local/lineage`. Then put this in
+src/main.stet, and `stet run` prints the lines below it.
 
 ```stet
 import local/lineage { Hierarchy }
@@ -65,9 +69,6 @@ print or match: `:unknown_table`, `:name_taken`, `:repeated_parent`, `:cycle`, `
 circle of demands. Each says that one table comes before another, and whether that's from the
 declared parents or from a parent's order. problems.stet has the details.
 
-Values can be functions, or hold them. A library that you build for another language can fail with a
-`Problem` or a `BatchProblem`, and return a `Report`.
-
 ## Batches
 Each of those edits is checked by itself. To make many as one, as when files are reloaded, collect
 them in a `Batch`. It applies whole or not at all, and reports which tables need redrawing.
@@ -77,12 +78,13 @@ import local/lineage { Batch, Hierarchy }
 
 data ThemeFile { name: Text, parents: List<Text>, entries: List<(Text, Text)> }
 
-// The files can come in any order.
+// Makes the themes match the files. Pass all of them, in any order.
 fn reload(edit themes: Hierarchy<Text, Text>, files: [ThemeFile]) {
   var batch = Batch<Text, Text>.new()
+
+  // Starting afresh drops whatever has been deleted, and refuses two files of one name.
+  for table in themes.tables() { batch.remove_table(table) }
   for file in files {
-    // This drops the entries that the file no longer has. The table's children stay its children.
-    if themes.has_table(file.name) { batch.remove_table(file.name) }
     batch.add_table(file.name, file.parents)
     for (key, value) in file.entries { batch.set(file.name, key, value) }
   }
@@ -93,27 +95,33 @@ fn reload(edit themes: Hierarchy<Text, Text>, files: [ThemeFile]) {
   }
 
   Console.print("Redraw {(report.added + report.changed).join(", ")}")
+  for table in report.removed { Console.print("Close {table}") }
 }
 
 fn main() {
-  var themes = Hierarchy<Text, Text>.new()
-  reload(edit themes, [
-    ThemeFile { name: "night", parents: ["dark"], entries: [] },
-    ThemeFile { name: "dark", parents: ["base"], entries: [("text", "silver")] },
-    ThemeFile { name: "base", parents: [], entries: [("text", "charcoal")] },
-  ])
+  base = ThemeFile { name: "base", parents: [], entries: [("text", "charcoal")] }
+  dark = ThemeFile { name: "dark", parents: ["base"], entries: [("text", "silver")] }
+  night = ThemeFile { name: "night", parents: ["dark"], entries: [] }
+  emptied_dark = ThemeFile { ..dark, entries: [] }
 
-  reload(edit themes, [ThemeFile { name: "dark", parents: ["base"], entries: [] }])
-  reload(edit themes, [ThemeFile { name: "dark", parents: ["paper"], entries: [] }])
-  Console.print(themes.get("night", "text") else "unset")
+  var themes = Hierarchy<Text, Text>.new()
+  reload(edit themes, [night, dark, base])
+  reload(edit themes, [night, base])
+  reload(edit themes, [dark, emptied_dark, base])
+  reload(edit themes, [emptied_dark, base])
+  Console.print(themes.get("dark", "text") else "unset")
 }
 ```
 ```text
 Redraw base, dark, night
-Redraw dark, night
-Nothing was reloaded: dark lists paper, which doesn't exist
+Nothing was reloaded: night lists dark, which doesn't exist
+Nothing was reloaded: step 6: there's already a table named dark
+Redraw base, dark
+Close night
 charcoal
 ```
+That adds every table again, so they all have to be redrawn. If you know which file has changed,
+remove and add just its table, and the report lists only that table and its descendants.
 
 A batch has `add_table`, `set_parents`, `remove_table`, `set` and `unset`, which take the same
 arguments as a hierarchy's, and only record a step. Steps count in order, so a later one wins.
@@ -170,11 +178,26 @@ used to get from a later parent. That's why the call returns the sorted names of
 its descendants. If the table has no parents, nothing changes and the list is empty. A detached table
 can be edited or given parents again, and the copies stay its own.
 
+**To detach several tables, do children before their parents.** Otherwise a child can be frozen with
+a value that it never showed. In the first example on this page, night's text is yellow. If you
+detach dark first, dark gets a copy of base's charcoal, which hides the yellow, and detaching night
+then keeps charcoal. Parents first is also far slower (see Costs). A child's `order` is always longer
+than its parent's, so you can go from the longest order to the shortest.
+
 Like `set_parents(table, [])`, a detach can be refused with a `:clash`. That happens if the table's
 parents were all that kept a descendant's ancestors in an order which a table further down needs.
 `check_parents(table, [])` tells you beforehand.
 
 `detach` needs values that can be copied, and isn't a step of a batch.
+
+## Releasing a program that uses it
+Your release proves the calls that you use again, for your own types, and your claims can build on
+them. Values can be functions, or hold them. A library that you build for another language can fail
+with a `Problem` or a `BatchProblem`, and return a `Report`.
+
+**If a claim of yours is about `check_parents` or `check_batch`, make that call somewhere in your
+program too.** Otherwise the release can stop, saying that your claim "assumes a claim that isn't
+confirmed".
 
 ## Costs
 A remembered lookup takes constant time, and any other walks the order. `set_parents` reorders only
@@ -191,104 +214,90 @@ A detach's time follows the table's ancestors, their entries and its descendants
 100,000 tables, each of which inherited 50 entries, took 0.06 s in all. Copying a million entries
 from a chain of 5,000 took 0.15 s. Like `set_parents`, it also frees the remembered lookups.
 
-Three things cost more:
+Four things cost more:
 - **Linking children before their parents,** since each `set_parents` reorders all that's below it.
   A chain of 1,000 took 7 s that way, and twice as many take eight times as long. When you load a
   hierarchy, use a batch, or do parents first.
+- **Detaching parents before their children,** for the same reason. A chain of 2,000 took 29 s that
+  way, against 0.08 s with children first.
 - **Thousands of parents for one table.** The time grows with the square of their number: 0.15 s for
   5,000, and 9 s for 40,000.
 - **`overrides` in a deep hierarchy,** since it walks the order for each of the table's own keys.
   With 100,000 keys, it took 0.2 s at a depth of 100, and 10 s at 5,000.
 
 ## What's proved
-The proofs here are checked for Int keys and values. They assume that Stet's standard library does
-what it says, and that memory doesn't run out. Your own release proves the calls that you use again,
-for your types, and your own claims can build on them. If a claim of yours is about `check_parents` or
-`check_batch`, make that call somewhere in your program too. Otherwise the release can stop, saying
-that it "assumes a claim that isn't confirmed".
+The proofs are checked here for Int keys and values. They assume that Stet's standard library does
+what it says, and that memory doesn't run out. Below, a change is a single edit, a detach or a batch.
 
-**Orders**
-- After any edits, each table's order is the C3 merge of its parents' orders and its list of parents,
-  and only one order fits that description. So the table comes first, each ancestor is there once,
-  and neither its parents nor any parent's own order are reversed.
+**Orders are right.**
+- After any changes, each table's order is the C3 merge of its parents' orders and its list of
+  parents, and only one order fits that description. So the table comes first, each ancestor is there
+  once, and neither its parents nor any parent's own order are reversed.
 - `order`, `parents`, `tables` and `has_table` report just what the hierarchy holds.
 
-**Refusals**
-- No good edit is refused. `add_table` is accepted if the name is free, and the parents exist and
-  allow a consistent order. `set_parents` and `check_parents` succeed just when the tables that they
-  name exist and every table would have a C3 order. `remove_table` succeeds just when the table
-  exists and has no children.
-- When one of those four calls is refused, its `Problem` gives a true reason and names the right
-  tables. A cycle's links would all exist. A clash's demands are made by the parents or orders that
-  it names, as they would be after the edit, and they form a circle that no order can meet.
-- A refused edit changes nothing.
-
-**Accepted edits**
-- `add_table` adds an empty table with the parents that were asked for, and changes nothing else.
-- `set_parents` gives the table the parents that were asked for. It changes no entry, no other
-  table's parents, and no order but those of the table and its descendants.
-- `remove_table` removes that table and keeps none of its entries. The others keep their parents,
-  orders and entries.
-- `set` and `unset` change one entry, return its earlier value, and leave the other entries and the
-  hierarchy alone.
-
-**Batches**
-- A refused batch changes nothing. If a step is bad, the refusal gives the first such step and its
-  position. Otherwise it gives a missing parent, a cycle or a clash that the final hierarchy would
-  really have.
-- An accepted batch has no bad step, and leaves just the tables, parents and entries that its steps
-  lead to. What's proved of orders and lookups still holds, so they're those of that hierarchy,
-  however it was built.
-- The report lists just the tables that were added, removed or changed. A table that it doesn't list
-  answers every lookup as before.
-- `check_batch` gives the same report or refusal as `apply_batch`.
-- A batch with no `set_parents` or `remove_table` step keeps the remembered lookups of each key that
-  it doesn't newly define or undefine in some table.
-- `give_up` returns the table, key and value of each `set` step, once and in order, and nothing else.
-
-**Detaching**
-- A detached table has no parents, and its order is just itself. Its own entries are just the keys
-  that it had or inherited, each with the value that a lookup gave.
-- No other table's parents or entries change, and no order but those of the table and its
-  descendants. Those are just the tables that the call returns.
-- If the table has no parents, the call succeeds, returns no names and changes nothing, not even a
-  remembered lookup. Otherwise it succeeds just when the table exists and every table would still
-  have a C3 order. A refusal's `Problem` is true, and nothing changes.
-- While a table has no parents, no single edit to another table changes its answers. That a batch
-  doesn't either is only tested.
-
-**Lookups**
+**Lookups follow the order.**
 - `get` and `find` give the first definition along the order, and `find_next` the first after the
-  given table, or none if there isn't one.
+  given table, or none if there isn't one. No remembered lookup is ever out of date.
 - `overrides` lists just the table's entries that hide an inherited one, each with all that it hides,
   nearest first. `own_keys` lists just the keys that the table defines, and `keys` adds those that it
   inherits.
-- No remembered lookup is ever out of date.
-- `get` and `remember` remember a lookup if it finds something. It's forgotten only if some table
-  gains or loses that key, or by `set_parents`, `remove_table`, `detach` or `forget_lookups`.
-- `get` and `find` answer a remembered lookup without fetching or searching the table's order. The
-  time that it takes is only tested.
+- `get` and `remember` remember a lookup if it finds something. `get` and `find` then answer it
+  without fetching or searching the table's order.
+- A lookup is forgotten only if some table gains or loses its key, or by `set_parents`,
+  `remove_table`, `detach` or `forget_lookups`. A batch's steps count as those calls do.
 
-No call loops forever, and no index or internal lookup can panic.
+**A change is refused only for a true reason.**
+- A refused change changes nothing.
+- `add_table` is accepted if the name is free, and the parents exist and allow a consistent order.
+  `set_parents`, `check_parents` and `detach` succeed just when the tables that they name exist and
+  every table would have a C3 order. `remove_table` succeeds just when the table exists and has no
+  children.
+- When one of those calls or a batch is refused, the reason is true and names the right tables. A
+  cycle's links would all exist. A clash's demands are made by the parents or orders that it names,
+  as they would be after the change, and they form a circle that no order can meet.
+- A batch with a bad step is refused, with the first such step and its position. Any other batch is
+  refused only for a missing parent, a cycle or a clash in the final hierarchy.
+- `check_batch` gives the same report or refusal as `apply_batch`.
+
+**An accepted change does what was asked, and no more.**
+- `add_table` adds an empty table with the given parents, `set_parents` replaces a table's parents,
+  and `remove_table` removes a table and keeps none of its entries.
+- `detach` leaves a table with no parents. Its own entries are just the keys that it had or
+  inherited, each with the value that a lookup gave. If it had no parents, nothing changes, not even
+  a remembered lookup.
+- None of those four changes another table's parents or entries, or any order but those of the table
+  and its descendants. `set_parents` changes no entry at all.
+- `set` and `unset` change just one entry, and return its earlier value.
+- A batch leaves just the tables, parents and entries that its steps lead to.
+- While a table has no parents, no single edit or detach of another table changes its answers.
+
+**What a call returns leaves nothing out.**
+- A batch's report lists just the tables that were added, removed or changed. A table that it doesn't
+  list answers every lookup as before.
+- `detach` returns just the table and its descendants, or no names if the table had no parents.
+- `give_up` returns the table, key and value of each `set` step, once and in order, and nothing else.
+
+**No call loops forever,** and no index or internal lookup can panic. The overflow of a 64-bit count,
+such as that of the tables ever added, is checked at run time.
 
 ## What's only tested
-- Which `Problem` is given when several are true, that `check_parents` gives the same one as
-  `set_parents`, the `Problem` from a call that reads a table or edits an entry, and the wording.
-- That a batch's missing parent is given ahead of its cycle, and that ahead of its clash, and which
-  lookups stay remembered when its `set_parents` steps change nothing.
-- That lists of tables and keys, a report's and a detach's too, are in the order that's promised, and
-  that they and `overrides` have no repeats.
-- `remembered_count`, that a detach forgets even the lookups that are still right, and that a new
-  hierarchy is empty.
-- That a remembered lookup stays quick in a deep chain, and an edit, a detach or a small batch among
-  many unrelated tables, and that a batch loads quickly children first.
-- That programs which import the package release. slow/importers.py tries values that are functions
-  or hold one, claims about lookups, and libraries for eight hosts. It takes some minutes, so it's
-  run by hand.
+- Only tests check which reason a refusal gives when several are true, such as a batch's missing
+  parent ahead of its cycle, and that `check_parents` gives the same one as `set_parents`. The same
+  goes for the wording, and for the `Problem` from a call that reads a table or edits an entry.
+- Tests check that lists of tables and keys come in the order that's promised, and that they and
+  `overrides` have no repeats.
+- They check that a new hierarchy is empty, and that a table with no parents keeps its answers
+  through a batch that edits only other tables.
+- They check `remembered_count`, that a detach forgets even the lookups that are still right, and
+  which lookups stay remembered when a batch's `set_parents` steps change nothing.
+- Speed isn't proved. test/large.stet runs 100,000 tables and a chain of 5,000. It checks that a
+  remembered lookup stays quick in the chain, that an edit, a detach or a small batch stays quick
+  among unrelated tables, and that a batch loads quickly children first. The times and the memory
+  under Costs were measured by hand.
+- It isn't proved that your program will release. slow/importers.py releases programs with values
+  that are functions or hold one, claims about lookups, libraries for eight hosts, and the examples on
+  this page. It takes some minutes, so it's run by hand.
 
-Tests compare the package with a plain model over thousands of random edits, batches and detaches of
-8 tables, and hundreds of edits of 40 tables with up to 16 parents each. They compare orders with
-published examples, and test/large.stet runs 100,000 tables and a chain of 5,000. The times and the
-memory under Costs were measured by hand.
-
-The overflow of a 64-bit count, such as that of the tables ever added, is checked at run time.
+Tests also compare the package with a plain model over thousands of random edits, batches and
+detaches of 8 tables, and hundreds of edits of 40 tables with up to 16 parents each. Others compare
+its orders with published examples.

@@ -59,6 +59,14 @@ class Importers(unittest.TestCase):
         run(folder, "stet", "release")
         self.assertEqual(run(folder, "out/main").splitlines(), list(prints))
 
+    def test_readme_examples_run_as_shown(self):
+        readme = (PACKAGE / "README.md").read_text()
+        examples = re.findall(r"```stet\n(.*?)```\n```text\n(.*?)```", readme, re.S)
+        self.assertEqual(len(examples), readme.count("```stet"))
+        for number, (text, printed) in enumerate(examples, 1):
+            with self.subTest(example=number):
+                self.releases(text, prints=printed.splitlines())
+
     def test_claim_about_uncalled_find(self):
         self.releases(source("claim_about_uncalled_find"))
 
