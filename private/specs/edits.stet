@@ -4,7 +4,7 @@ part of ancestry
 // A single edit is planned among the tables that there are now.
 spec fn Ancestry.same_tables(self) -> Roster { Roster { next_id: @next_id } }
 
-// The map gives new parents to just one table, as a single edit does. A claim can't build a Map, so
+// The map gives new parents to just one table, as a single edit does. A claim can't fill a Map, so
 // those below speak of any map that fits this.
 spec fn is_single(parents: Map<Id, List<Id>>, id: Id, new_parents: [Id]) -> Bool {
   parents.has(id) and parents[id] == new_parents and every table, _ in parents { table == id }
